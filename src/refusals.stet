@@ -6,4 +6,9 @@ pub table Refusal | message: Str {
   no_group        | "the session has no such group"
   leads_session   | "a session's leader can't change its group"
   founded_group   | "a group has this process's id"
+  no_file         | "there's no such file"
+  wrong_mode      | "the file isn't open for that"
+  not_on_disk     | "it isn't a file on the disk"
+  broken_pipe     | "the pipe has no reader"
+  out_of_range    | "a number is out of range"
 }

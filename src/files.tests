@@ -1,0 +1,54 @@
+test "each open of a file has its own position" {
+  var files = Files.new(), memory = Frames.new()
+  expect files.open("curves", :read) fails :no_file
+  writer = files.open("curves", :write)
+  appender = files.open("curves", :append)
+  reader = files.open("curves", :read)
+
+  expect files.write(edit memory, writer, "11a1", 2)
+  expect files.write(edit memory, appender, " 37a1", 2)
+  expect files.read(memory, reader, 3, 2) == "11a".bytes
+  expect files.read(memory, reader, 99, 2) == "1 37a1".bytes
+  expect files.read(memory, reader, 99, 2) == "".bytes
+  expect files.open_file(writer).position == 4
+
+  expect files.read(memory, writer, 1, 2) fails :wrong_mode
+  expect files.write(edit memory, reader, "x", 2) fails :wrong_mode
+}
+
+test "a write past the end leaves a hole, up to the largest size" {
+  var files = Files.new(), memory = Frames.new()
+  file = files.open("sparse", :update)
+  files.seek(file, max_file_size - 1)
+  expect files.read(memory, file, 9, 2) == "".bytes
+  expect files.write(edit memory, file, "ab", 2) fails :out_of_range
+  expect files.write(edit memory, file, "a", 2)
+  files.seek(file, max_file_size - 2)
+  expect files.read(memory, file, 9, 2) == [0, 'a']
+  expect files.seek(file, -1) fails :out_of_range
+}
+
+test "a pipe's reader waits until there are bytes, or the last writer has gone" {
+  var files = Files.new(), memory = Frames.new()
+  (reader, writer) = files.open_pipe()
+  files.retain(writer)
+  expect files.read(memory, reader, 9, 2) is none
+  expect files.write(edit memory, writer, "ab", 3) and files.woken == [2]
+  expect files.read(memory, reader, 9, 2) == "ab".bytes
+
+  files.release(writer)
+  expect files.read(memory, reader, 9, 4) is none
+  files.release(writer)
+  expect files.woken == [2, 4] and files.read(memory, reader, 9, 4) == "".bytes
+  expect files.seek(reader, 0) fails :not_on_disk
+}
+
+test "a pipe's writer waits for room, and fails once the reader has gone" {
+  var files = Files.new(), memory = Frames.new()
+  (reader, writer) = files.open_pipe()
+  expect files.write(edit memory, writer, List.filled(pipes.capacity, u8(1)), 3)
+  expect not files.write(edit memory, writer, "a", 3)
+  files.release(reader)
+  expect files.woken == [3]
+  expect files.write(edit memory, writer, "a", 3) fails :broken_pipe
+}
