@@ -11,4 +11,5 @@ pub table Refusal | message: Str {
   not_on_disk     | "it isn't a file on the disk"
   broken_pipe     | "the pipe has no reader"
   out_of_range    | "a number is out of range"
+  already_mapped  | "those pages overlap another mapping"
 }
