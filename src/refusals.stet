@@ -1,11 +1,13 @@
 // The reasons for which the kernel refuses a system call.
 
 pub table Refusal | message: Str {
+  no_process      | "there's no such process"
   id_in_use       | "that id is in use"
   no_child        | "there's no such child"
   no_group        | "the session has no such group"
   leads_session   | "a session's leader can't change its group"
   founded_group   | "a group has this process's id"
+  bad_descriptor  | "the descriptor isn't open"
   no_file         | "there's no such file"
   wrong_mode      | "the file isn't open for that"
   not_on_disk     | "it isn't a file on the disk"
