@@ -1,0 +1,98 @@
+// Runs a job on the simulated machine.
+import ./family { Pid, first_pid }
+import ./kernel { Kernel }
+import ./processor
+import ./programs { Program }
+import ./scheduler { slice_ticks }
+import ./timers { Time }
+import ./traps
+
+// The exit status of a process that the machine ends because of a fault.
+const fault_status = 255
+
+// Output is handed over after this many ticks of work, so that it appears while the job runs.
+const output_delay = 20_000
+
+pub data Job { program: Program, machine: Kernel }
+
+pub type Outcome =
+  | ended(u8)  // Every process has exited. This is the first one's status.
+  | stuck      // The processes that are left are all waiting for each other.
+  | time_up
+
+pub fn Job.start(take program: Program) -> Job { Job { program, machine: Kernel.start_job() } }
+
+// Runs until the job is over or the clock reaches `deadline`, passing on what it prints.
+pub fn Job.run<E>(edit self, deadline: Time?, print: fn([u8]) fails E) -> Outcome fails E {
+  loop {
+    outcome = @run_briefly(deadline)
+    if not @machine.files.console.is_empty() { print(replace(edit @machine.files.console, [])) }
+    if outcome is some(last) { return last }
+  }
+}
+
+fn Job.run_briefly(edit self, deadline: Time?) -> Outcome? {
+  var work = 0
+  while work < output_delay {
+    turn = @machine.scheduler.next_turn(@machine.now) else {
+      alarm = @machine.scheduler.next_alarm() else return @final_outcome()
+      @machine.now = min(alarm, deadline else alarm)
+      if @machine.now == deadline { return :time_up }
+      continue
+    }
+
+    var budget = slice_ticks - turn.used
+    if deadline is some(end) and end - @machine.now < budget { budget = Int(end - @machine.now) }
+    if budget <= 0 { return :time_up }
+
+    started = @machine.now
+    @run_process(turn.pid, started + budget)
+    ticks = Int(@machine.now - started)
+    @machine.scheduler.charge(turn, ticks)
+    work += ticks
+  }
+
+  none
+}
+
+fn Job.final_outcome(self) -> Outcome {
+  if @machine.tasks.size > 1 { return :stuck }
+  :ended(@machine.family.identity(first_pid).exit_status else panic("only init is left"))
+}
+
+// Runs one process until it waits or exits, or the clock reaches `end`.
+fn Job.run_process(edit self, pid: Pid, end: Time) {
+  while @machine.now < end {
+    (ticks, stop) = processor.compute(
+      @program.code,
+      edit @machine.tasks[pid],
+      edit @machine.memory,
+      edit @machine.files.disk,
+      Int(end - @machine.now),
+    )
+    @machine.now += ticks
+    progress: traps.Progress = match stop {
+      :out_of_time => return
+      :end_of_code => @end_process(pid, 0)
+      :fault(fault) => @kill(pid, fault.message)
+      :system_call => traps.trap(@program, edit @machine, pid) catch refusal {
+        @kill(pid, refusal.message)
+      }
+    }
+
+    for woken in replace(edit @machine.files.woken, []) { @machine.scheduler.wake(woken) }
+    if progress == :must_wait { @machine.scheduler.suspend(pid) } else { @machine.now += 1 }
+    if progress != :done { return }
+  }
+}
+
+fn Job.kill(edit self, pid: Pid, reason: Str) -> traps.Progress {
+  line = @program.code[@machine.tasks[pid].context.next_instruction].line
+  @machine.files.console.extend("process {pid} was killed at line {line}: {reason}\n")
+  @end_process(pid, fault_status)
+}
+
+fn Job.end_process(edit self, pid: Pid, status: u8) -> traps.Progress {
+  @machine.exit(pid, status) catch _ { panic("a process that was running is alive") }
+  :exited
+}

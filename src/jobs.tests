@@ -1,0 +1,54 @@
+import ./helpers { advance, start }
+
+fn result_of(source: Str) -> (Text, Outcome) {
+  var job = start(source)
+  advance(edit job)
+}
+
+test "a parent reads its child's pipe to the end, and gets its status" {
+  expect result_of(`
+    pipe r1, r2; fork r0; jeq r0, 0, child
+    close r2
+    again: read r3, r1, 4094, 3; write r4, 1, 4094, r3; jne r3, 0, again
+    wait r0, r1; print 1, " from {r0}"; wait r0, r2; exit r1 + 1
+    child: print r2, "hello"; exit 6
+    `)
+    == ("hello from 3", :ended(7))
+}
+
+test "an orphan outlives the first process, whose status is the job's" {
+  expect result_of(`
+    setsid r0; fork r0; jeq r0, 0, child; exit 3
+    child: setpgid r0, 0; getpid r1; getppid r2; getpgid r3; getsid r4
+    print 1, "{r1} {r2} {r3} {r4}"
+    `)
+    == ("3 1 3 2", :ended(3))
+}
+
+test "a mapped file is shared with a child, and with reads" {
+  expect result_of(`
+    open r1, "table.{r0}", update; map r1, 8192, 4096, 4096
+    fork r0; jeq r0, 0, child
+    wait r0, r0; load r2, 8192; seek r1, 4096; read r0, r1, 0, 8; load r3, 0; tell r4, r1
+    print 1, "{r2} {r3} {r4}"; exit 0
+    child: store 8192, 37
+    `)
+    == ("37 37 4104", :ended(0))
+}
+
+test "the clock skips ahead when everyone is waiting for a timer, but not past a deadline" {
+  var job = start(`timer 1, 1000, 30; await r0, 1; remaining r1, 1; print 1, "{r0} {r1}"`)
+  expect advance(edit job, 700) == ("", :time_up) and job.machine.now == 700
+  expect advance(edit job) == ("1 29", :ended(0))
+}
+
+test result_of {
+  ""                                  => ("", :ended(0))
+  `open r0, "nothing", read; exit r0` => ("", :ended(255))
+  `pipe r0, r1; read r0, r0, 0, 1`    => ("", :stuck)
+  `pipe r0, r1; print r1, "a"; read r2, r0, -1, 1; read r3, r0, 0, 9; print 1, "{r2} {r3}"` => ("-1 1", :ended(0))
+  `pipe r0, r1; write r2, r1, 0, 70000; print 1, "{r2}"` => ("65536", :ended(0))
+  `set r0, 1; close 9`                => ("process 2 was killed at line 2: the descriptor isn't open\n", :ended(255))
+  `div r0, 1, r0`                     => ("process 2 was killed at line 1: division by zero\n", :ended(255))
+  `timer 0, -1, 0`                    => ("process 2 was killed at line 1: a number is out of range\n", :ended(255))
+}
