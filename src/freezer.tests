@@ -1,11 +1,5 @@
-import ./helpers { advance, start }
+import ./helpers { image_after }
 import ./timers { Setting }
-
-fn image_after(ticks: Int, source: Str) -> Image {
-  var job = start(source)
-  _ = advance(edit job, ticks)
-  freeze(job)
-}
 
 fn Image.task(self, at: Int) -> SavedTask { @processes[at].task else panic("it's a zombie") }
 
