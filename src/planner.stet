@@ -1,25 +1,157 @@
 // Plans the system calls that rebuild a job from its image.
+//
+// Each process makes its calls in one go, after its parent's and before its children's. The groups
+// are arranged last, and then the helpers exit.
+import ./descriptors { Descriptor, Entry, Table }
 import ./images { Image }
-import ./lineage { ImpossibleFamily }
-import ./steps { Step }
+import ./inheritance { final_descriptors }
+import ./lineage { ImpossibleFamily, Node }
+import ./steps { Call, Step }
+
+// Stands in a Table for a file that's only open for a moment.
+const temporary = -1
+
+// What the plan has to know of every process.
+type Layout {
+  image: read Image,
+  nodes: [Node],
+  inherited: List<List<Int>>,
+  pipe_ends: Map<(Int, Bool), Int>,  // the open file for a pipe's number and whether it's to read
+}
+
+// One process's steps so far, and the descriptors that it will have after them.
+type Script {
+  calls: List<Call> = [],
+  table: Table = Table.new(),
+  places: Map<Int, Descriptor> = Map(),  // for each open file that it has, one of its descriptors
+}
 
 // The image has to be consistent.
 pub fn plan(image: Image) -> List<Step> fails ImpossibleFamily {
   tree = lineage.plan(image.processes.map(process => process.identity), image.next_pid)
-  var all = List<Step>()
-  for node in tree.nodes {
-    var needs_setsid = node.founds_session
-    for at in node.children {
-      child = tree.nodes[at]
-      if not child.is_early and replace(edit needs_setsid, false) {
-        all.push(Step { pid: node.pid, call: :setsid })
-      }
-
-      all.push(Step { pid: node.pid, call: :spawn(child.pid, [], child.role) })
-    }
-
-    if needs_setsid { all.push(Step { pid: node.pid, call: :setsid }) }
+  var pipe_ends = Map<(Int, Bool), Int>()
+  for at, file in image.open_files {
+    if file.target is :pipe(pipe) { pipe_ends[(pipe, file.mode.can_read)] = at }
   }
 
-  all + tree.finish
+  inherited = inheritance.inherited_files(image, tree.nodes)
+  layout = Layout { image, nodes: tree.nodes, inherited, pipe_ends }
+  var all = List<Step>(), at_birth = List.filled(tree.nodes.size, List<Entry>())
+  for at, node in tree.nodes {
+    var script = Script.inheriting(at_birth[at])
+    script.spawn_children(layout, node, edit at_birth)
+    script.arrange_descriptors(layout, final_descriptors(image, node))
+    for call in take script.calls { all.push(Step { pid: node.pid, call }) }
+  }
+
+  all.extend(tree.finish)
+  all
+}
+
+fn Script.inheriting(entries: [Entry]) -> Script {
+  var script = Script {}
+  for entry in entries {
+    _ = script.table.put(entry.descriptor, entry.file)
+    script.places[entry.file] = entry.descriptor
+  }
+
+  script
+}
+
+// Each file is opened just before the first child that needs it, and closed just after the last.
+// That's what most programs do, so descriptors tend to land on their old numbers.
+fn Script.spawn_children(edit self, layout: Layout, node: Node, edit at_birth: [List<Entry>]) {
+  var last_heirs = Map<Int, Int>()
+  for child in node.children {
+    for file in layout.inherited[child] { last_heirs[file] = child }
+  }
+
+  for entry in final_descriptors(layout.image, node) { last_heirs.swap_remove(entry.file) }
+
+  var needs_setsid = node.founds_session
+  for child in node.children {
+    heir = layout.nodes[child]
+    if not heir.is_early and replace(edit needs_setsid, false) { @calls.push(:setsid) }
+
+    var entries =
+      layout.inherited[child].map(file => Entry { descriptor: @obtain(layout, file), file })
+    entries.sort_by_int(entry => entry.descriptor)
+    @calls.push(:spawn(heir.pid, entries.map(entry => entry.descriptor), heir.role))
+    for entry in reverse entries {
+      if last_heirs.get(entry.file) == child { @close(entry.descriptor) }
+    }
+
+    at_birth[child] = entries
+  }
+
+  if needs_setsid { @calls.push(:setsid) }
+}
+
+// Returns a descriptor for an open file. If the process didn't inherit it, it's the one to open it.
+fn Script.obtain(edit self, layout: Layout, file: Int) -> Descriptor {
+  if @places.get(file) is some(place) { return place }
+
+  saved = layout.image.open_files[file]
+  match saved.target {
+    :pipe(pipe) => @open_pipe(layout, pipe)
+    :console => @calls.push(:open(none, saved.mode, @add(file)))
+    :disk(number) => {
+      descriptor = @add(file)
+      @calls.push(:open(number, saved.mode, descriptor))
+      if saved.position > 0 { @calls.push(:seek(descriptor, saved.position)) }
+    }
+  }
+
+  @places[file]
+}
+
+// A pipe is refilled while it still has both ends, and then loses any that had been closed.
+fn Script.open_pipe(edit self, layout: Layout, pipe: Size) {
+  read_end = @add(layout.pipe_ends.get((pipe, true)) else temporary)
+  write_end = @add(layout.pipe_ends.get((pipe, false)) else temporary)
+  @calls.push(:pipe(read_end, write_end))
+  if not layout.image.pipes[pipe].is_empty() { @calls.push(:refill(write_end, pipe)) }
+  for end in [read_end, write_end] {
+    if @table.file(end) == temporary { @close(end) }
+  }
+}
+
+// Moves the open files to their final numbers. Each of those is written at most once, and a file
+// whose only descriptor is in the way is first moved to a number that nothing needs.
+fn Script.arrange_descriptors(edit self, layout: Layout, final: [Entry]) {
+  final_numbers = Set.of(final.map(entry => entry.descriptor))
+  var spare: Descriptor = 0
+  for entry in final {
+    source = @obtain(layout, entry.file)
+    occupant = @table.file(entry.descriptor)
+    if occupant == entry.file { continue }
+    if occupant is some(file) and @places[file] == entry.descriptor {
+      while final_numbers.has(spare) or @table.file(spare) is not none { spare += 1 }
+      @dup2(entry.descriptor, spare, file)
+    }
+
+    @dup2(source, entry.descriptor, entry.file)
+  }
+
+  for entry in reverse copy @table.entries {
+    if not final_numbers.has(entry.descriptor) { @close(entry.descriptor) }
+  }
+}
+
+// Records the descriptor that the kernel will give to a newly opened file.
+fn Script.add(edit self, file: Int) -> Descriptor {
+  descriptor = @table.add(file)
+  @places[file] = descriptor
+  descriptor
+}
+
+fn Script.dup2(edit self, source: Descriptor, target: Descriptor, file: Int) {
+  @calls.push(:dup2(source, target))
+  _ = @table.put(target, file)
+  @places[file] = target
+}
+
+fn Script.close(edit self, descriptor: Descriptor) {
+  @calls.push(:close(descriptor))
+  _ = @table.remove(descriptor)
 }

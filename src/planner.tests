@@ -1,138 +1,90 @@
 import random
-import ./family { Family, Identity, Pid }
-import ./images { SavedProcess }
+import ./family { Pid }
+import ./files { Mode }
+import ./freezer
+import ./helpers { image_after }
+import ./jobs { Job }
 import ./kernel { Kernel }
 import ./programs { Program }
-import ./scheduler { Turn }
-import ./steps { Role }
 
-// Everything that a process can do to its family.
-type Move = fork | setsid | setpgid(Pid) | exit | wait
+fn calls_of(pid: Pid, source: Str) -> List<Call> {
+  plan(image_after(900, source)).filter(step => step.pid == pid).map(step => step.call)
+}
 
-fn make_move(edit history: Family, pid: Pid, move: Move) {
-  match move {
-    :fork => _ = history.fork(pid)
-    :setsid => history.setsid(pid)
-    :setpgid(group) => history.setpgid(pid, group)
-    :exit => history.exit(pid, 7)
-    :wait => _ = history.wait_for_any(pid)
+test "a file is opened by the nearest common ancestor, and handed only to those that use it" {
+  source = `
+    close 0; close 1; close 2
+    fork r0; jeq r0, 0, spin
+    open r0, "/dev/console", write
+    fork r0; jeq r0, 0, spin; fork r0; jeq r0, 0, spin
+    close 0
+    spin: jump spin
+    `
+  expect calls_of(2, source) == [
+    :spawn(3, [], :member),
+    :open(none, :write, 0),
+    :spawn(4, [0], :member),
+    :spawn(5, [0], :member),
+    :close(0),
+  ]
+  expect calls_of(4, source).is_empty()
+}
+
+test "a pipe whose writer has gone is refilled before its write end is closed" {
+  expect calls_of(
+    2,
+    `close 0; close 1; close 2; pipe r0, r1; print 1, "a"; close 1; spin: jump spin`,
+  ) == [:pipe(0, 1), :refill(1, 0), :close(1)]
+}
+
+test "two descriptors that have traded places go through a spare" {
+  expect calls_of(
+    2,
+    `close 2; pipe r0, r1; dup2 3, 0; dup2 2, 1; close 2; close 3; spin: jump spin`,
+  ) == [:pipe(0, 1), :dup2(0, 2), :dup2(1, 0), :dup2(2, 1), :close(2)]
+}
+
+fn live_pids(machine: Kernel) -> List<Pid> { machine.tasks.keys().filter(pid => pid != 1).sorted() }
+
+fn make_random_call(edit machine: Kernel, edit rng: random.Rng) {
+  pid = rng.choice(live_pids(machine)) else return
+  descriptor = rng.below(7)
+  match rng.below(12) {
+    0 | 1 => _ = machine.fork(pid)
+    2 => if pid != 2 { machine.exit(pid, 0) }
+    3 => machine.family.setsid(pid)
+    4 => _ = machine.open(pid, "/dev/console", Mode.all[rng.below(4)])
+    5 => _ = machine.pipe(pid)
+    6 | 7 => machine.dup2(pid, descriptor, rng.below(9))
+    8 | 9 => machine.close(pid, descriptor)
+    10 => _ = machine.write(pid, descriptor, rng.bytes(3))
+    else => _ = machine.read(pid, descriptor, 2)
   }
 }
 
-fn live_pids(history: Family) -> List<Pid> {
-  history.identities().filter(own => own.exit_status is none).map(own => own.pid)
-}
-
-fn first_family() -> Family {
-  var history = Family.new()
-  _ = history.fork(1)
-  history
-}
-
-fn plan_for(identities: [Identity], next_pid: Pid) -> List<Step> {
-  plan(Image {
-    program: Program {},
-    pages: [],
-    disk: [],
-    pipes: [],
-    open_files: [],
-    processes: identities.map(identity => SavedProcess { identity, task: none }),
-    next_pid,
-    turn: Turn { pid: 2 },
-  })
-}
-
-// Returns the roles of the helpers that it took.
-fn expect_rebuilt(history: Family) -> List<Role> {
-  var machine = Kernel {}, helpers = List<Role>()
-  for step in plan_for(history.identities(), history.next_pid) {
-    step.perform(edit machine)
-    if step.call is :spawn(_, _, role) and role != :member { helpers.push(role) }
-  }
-
-  expect machine.family.identities() == history.identities()
-  expect machine.family.next_pid == history.next_pid
-  helpers
-}
-
-fn helpers_after(moves: [(Pid, Move)]) -> List<Role> {
-  var history = first_family()
-  for (pid, move) in moves { make_move(edit history, pid, move) }
-  expect_rebuilt(history)
-}
-
-test "each kind of helper is used just where it's needed" {
-  expect helpers_after([(2, :fork), (2, :setsid), (2, :fork), (4, :setpgid(4))]).is_empty()
-  expect helpers_after([(2, :fork), (3, :fork), (3, :exit), (2, :wait)]).is_empty()
-  expect helpers_after([(2, :fork), (3, :setsid), (3, :fork), (3, :fork), (3, :exit), (2, :wait)])
-    == [:session_founder]
-  expect helpers_after([(2, :fork), (3, :setpgid(3)), (3, :fork), (3, :exit), (2, :wait)])
-    == [:group_founder]
-  expect helpers_after([(2, :fork), (3, :setpgid(3)), (3, :fork), (3, :exit)]).is_empty()
-  expect helpers_after([(2, :setsid), (2, :fork), (3, :fork), (3, :exit)]) == [:orphan_parent]
-}
-
-test "two founders can end up in each other's groups" {
-  expect helpers_after([
-    (2, :fork),
-    (2, :setpgid(2)),
-    (3, :setpgid(3)),
-    (2, :fork),
-    (2, :setpgid(3)),
-    (3, :setpgid(2)),
-    (4, :exit),
-    (2, :wait),
-  ]) == [:group_holder]
-}
-
-test "every family that four processes can make is rebuilt" {
-  set_time_limit(120s)
-  last_pid = 5
-  var pending: List<Family> = [first_family()], seen = Set<(List<Identity>, Pid)>()
-  while pending.pop() is some(history) {
-    _ = expect_rebuilt(history)
-    var moves: List<Move> = [:setsid, :exit, :wait]
-    for group in 1..history.next_pid { moves.push(:setpgid(group)) }
-    if history.next_pid <= last_pid { moves.push(:fork) }
-    for pid in live_pids(history) {
-      for move in moves {
-        var next = copy history
-        make_move(edit next, pid, move) catch _ { continue }
-        if seen.add((next.identities(), next.next_pid)) { pending.push(next) }
-      }
+// Lists each descriptor, with the first one in the whole family that has the same open file.
+fn sharing(machine: Kernel) -> List<((Pid, Int), (Pid, Int))> {
+  var first_users = Map<Int, (Pid, Int)>(), pairs = List<((Pid, Int), (Pid, Int))>()
+  for pid in live_pids(machine) {
+    for entry in machine.tasks[pid].descriptors.entries {
+      user: (Pid, Int) = (pid, entry.descriptor)
+      pairs.push((user, first_users.get_or_insert(entry.file, user)))
     }
   }
 
-  expect seen.size == 62_606  // This notices if the search is ever cut short.
+  pairs
 }
 
-test "a family with a long random history is rebuilt after each move" (seed: u32) {
-  var rng = random.new(seed), history = first_family()
-  for _ in 0..80 {
-    live = live_pids(history)
-    pid = rng.choice(live) else return
-    other = try rng.choice(live)
-    moves: List<Move> = [
-      :fork,
-      :fork,
-      :fork,
-      :setsid,
-      :exit,
-      :wait,
-      :setpgid(pid),
-      :setpgid(history.identity(other).group),
-    ]
-    make_move(edit history, pid, try rng.choice(moves)) catch _ { continue }
-    _ = expect_rebuilt(history)
+test "descriptors share after a restoration just as they did before" (seed: u32) {
+  var rng = random.new(seed), original = Kernel.start_job()
+  for _ in 0..120 {
+    make_random_call(edit original, edit rng) catch _ {}
   }
-}
 
-test "a family that no history leads to has no plan" {
-  first = Identity { pid: 2, parent: 1, group: 1, session: 1 }
-  stray = each(
-    Identity { pid: 4, parent: 2, group: 3, session: 3 },  // Its parent was never in its session.
-    Identity { pid: 4, parent: 1, group: 2, session: 2 },  // Its session's leader isn't in it.
-    Identity { pid: 4, parent: 1, group: 5, session: 5 },  // It's older than its session.
-  )
-  expect plan_for([first, stray], 9) fails ImpossibleFamily { pid: 4 }
+  image = freezer.freeze(Job { program: Program {}, machine: original })
+  var restored = Kernel {}
+  for step in plan(image) { step.perform(image, edit restored) }
+  expect sharing(restored) == sharing(original)
+  expect restored.tasks[1].descriptors.entries.is_empty()
+  expect freezer.freeze(Job { program: Program {}, machine: restored }) == image
 }
