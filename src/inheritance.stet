@@ -4,15 +4,21 @@
 // nearest common ancestor of the processes that use it, and handed down just the branches that
 // lead to them. A pipe's two ends are made together, so they count as one object.
 import ./descriptors { Entry }
-import ./images { Image }
+import ./images { Image, SavedTask }
 import ./lineage { Node }
+
+// Init, helpers and zombies have no task.
+pub fn task_of(image: Image, node: Node) -> read SavedTask? {
+  from image
+
+  image.processes[try node.saved].task
+}
 
 // The descriptors that a node has to end up with.
 pub fn final_descriptors(image: Image, node: Node) -> [Entry] {
   from image
 
-  saved = node.saved else return []
-  task = image.processes[saved].task else return []
+  task = task_of(image, node) else return []
   task.descriptors
 }
 

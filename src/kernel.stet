@@ -5,7 +5,7 @@ import ./family { Family, Pid, init_pid }
 import ./files { Files, Mode }
 import ./pages { Frame, Frames }
 import ./refusals { Refusal }
-import ./scheduler { Scheduler, Turn }
+import ./scheduler { Scheduler }
 import ./spaces { Mapping, Space }
 import ./timers { Setting, Time, Timer }
 
@@ -74,12 +74,10 @@ pub fn Kernel.spawn(edit self, parent: Pid, child: Pid, inherited: [Descriptor])
 }
 
 // Lets every process of the job run.
-pub fn Kernel.resume(edit self, turn: Turn) {
+pub fn Kernel.resume(edit self) {
   for pid, _ in @tasks {
     if pid != init_pid { @scheduler.wake(pid) }
   }
-
-  @scheduler.turn = turn
 }
 
 pub fn Kernel.exit(edit self, pid: Pid, status: u8) {
@@ -152,7 +150,31 @@ pub fn Kernel.write(edit self, pid: Pid, descriptor: Int, bytes: [u8]) -> Bool {
   @files.write(edit @memory, file, bytes, pid)
 }
 
+// Makes a file at least this long.
+pub fn Kernel.grow(edit self, pid: Pid, descriptor: Int, size: Int) {
+  number = @writable_file(pid, descriptor)
+  @files.disk[number].grow(size)
+}
+
+// Fills whole pages of a file without copying them, as copy_file_range can.
+pub fn Kernel.clone_pages(edit self, pid: Pid, descriptor: Int, first_page: Size, frames: [Frame]) {
+  number = @writable_file(pid, descriptor)
+  @files.disk[number].pages.attach(edit @memory, first_page, frames)
+}
+
+fn Kernel.writable_file(self, pid: Pid, descriptor: Int) -> Size {
+  file = @file(pid, descriptor)
+  if not @files.open_file(file).mode.can_write { fail Refusal.wrong_mode }
+  @files.disk_number(file)
+}
+
 // Memory
+
+// Maps pages copy-on-write. The process mustn't have a shared mapping yet.
+pub fn Kernel.map_private(edit self, pid: Pid, first_page: Size, frames: [Frame]) {
+  if not @tasks[pid].space.mappings.is_empty() { fail Refusal.already_mapped }
+  @tasks[pid].space.private.attach(edit @memory, first_page, frames)
+}
 
 // Shares part of a file, which has to be open for both reading and writing.
 pub fn Kernel.map(

@@ -1,3 +1,5 @@
+import ./scheduler { Turn }
+
 test "a fork or a dup2 shares a position, and a second open doesn't" {
   var kernel = Kernel.start_job()
   expect kernel.open(2, "log", :write) == 3 and kernel.open(2, "log", :write) == 4
@@ -35,7 +37,7 @@ test "a spawned process has only what it's given, and is stopped until it's resu
   expect kernel.file(40, reader) fails :bad_descriptor
 
   expect kernel.scheduler.next_turn(0) is none
-  kernel.resume(Turn { pid: 1 })
+  kernel.resume()
   expect kernel.scheduler.next_turn(0) == Turn { pid: 40 }
 }
 

@@ -47,7 +47,7 @@ fn expect_rebuilt(history: Family) -> List<Role> {
   var machine = Kernel {}, helpers = List<Role>()
   image = image_of(history.identities(), history.next_pid)
   for step in planner.plan(image) {
-    step.perform(image, edit machine)
+    step.perform(image, [], edit machine)
     if step.call is :spawn(_, _, role) and role != :member { helpers.push(role) }
   }
 

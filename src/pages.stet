@@ -88,6 +88,15 @@ pub fn PageTable.share(self, edit memory: Frames) -> PageTable {
 
 // Drops the pages from `first_page` up to `end_page`, which then read as zeros.
 pub fn PageTable.discard(edit self, edit memory: Frames, first_page: Int, end_page: Int) {
+  // This visits the range or the table, whichever is smaller.
+  if end_page - first_page < @frames.size {
+    for page in first_page..end_page {
+      if @frames.swap_remove(page) is some(frame) { memory.release(frame) }
+    }
+
+    return
+  }
+
   @frames.retain((page, frame) => {
     is_dropped = first_page <= page < end_page
     if is_dropped { memory.release(frame) }

@@ -3,7 +3,8 @@
 // Each process makes its calls in one go, after its parent's and before its children's. The groups
 // are arranged last, and then the helpers exit.
 import ./descriptors { Descriptor, Entry, Table }
-import ./images { Image }
+import ./family { init_pid }
+import ./images { Image, SavedTask }
 import ./inheritance { final_descriptors }
 import ./lineage { ImpossibleFamily, Node }
 import ./steps { Call, Step }
@@ -39,12 +40,15 @@ pub fn plan(image: Image) -> List<Step> fails ImpossibleFamily {
   var all = List<Step>(), at_birth = List.filled(tree.nodes.size, List<Entry>())
   for at, node in tree.nodes {
     var script = Script.inheriting(at_birth[at])
+    if node.pid == init_pid { script.create_disk(image) }
     script.spawn_children(layout, node, edit at_birth)
     script.arrange_descriptors(layout, final_descriptors(image, node))
+    if inheritance.task_of(image, node) is some(task) { script.load(task) }
     for call in take script.calls { all.push(Step { pid: node.pid, call }) }
   }
 
   all.extend(tree.finish)
+  all.push(Step { pid: init_pid, call: :set_turn(image.turn) })
   all
 }
 
@@ -56,6 +60,31 @@ fn Script.inheriting(entries: [Entry]) -> Script {
   }
 
   script
+}
+
+fn Script.create_disk(edit self, image: Image) {
+  for number, file in image.disk {
+    descriptor = @add(temporary)
+    @calls.push(:open(number, :write, descriptor))
+    if file.size > 0 { @calls.push(:grow(descriptor, file.size)) }
+    for run in file.runs { @calls.push(:clone_pages(descriptor, run)) }
+    @close(descriptor)
+  }
+}
+
+// Every process maps the same copy of a stored page, so pages that were shared take no more memory
+// than they did. The job's clock doesn't move until it resumes, so no timer loses a tick.
+fn Script.load(edit self, task: SavedTask) {
+  for run in task.runs { @calls.push(:map_private(run)) }
+  for mapping in task.mappings {
+    descriptor = @add(temporary)
+    @calls.push(:open(mapping.file, :update, descriptor))
+    @calls.push(:map_shared(descriptor, mapping))
+    @close(descriptor)
+  }
+
+  for (id, setting) in task.timers { @calls.push(:set_timer(id, setting)) }
+  @calls.push(:set_context(Box.of(task.context)))
 }
 
 // Each file is opened just before the first child that needs it, and closed just after the last.

@@ -7,8 +7,10 @@ import ./jobs { Job }
 import ./kernel { Kernel }
 import ./programs { Program }
 
+// Leaves out the call that sets the registers, which every live process makes.
 fn calls_of(pid: Pid, source: Str) -> List<Call> {
-  plan(image_after(900, source)).filter(step => step.pid == pid).map(step => step.call)
+  calls = plan(image_after(900, source)).filter(step => step.pid == pid).map(step => step.call)
+  calls.filter(call => call is not :set_context(_))
 }
 
 test "a file is opened by the nearest common ancestor, and handed only to those that use it" {
@@ -83,7 +85,7 @@ test "descriptors share after a restoration just as they did before" (seed: u32)
 
   image = freezer.freeze(Job { program: Program {}, machine: original })
   var restored = Kernel {}
-  for step in plan(image) { step.perform(image, edit restored) }
+  for step in plan(image) { step.perform(image, [], edit restored) }
   expect sharing(restored) == sharing(original)
   expect restored.tasks[1].descriptors.entries.is_empty()
   expect freezer.freeze(Job { program: Program {}, machine: restored }) == image

@@ -2,9 +2,13 @@
 import ./descriptors { Descriptor }
 import ./family { Pid }
 import ./files { Mode }
-import ./images { Image }
-import ./kernel { Kernel }
+import ./images { Image, Run }
+import ./kernel { Context, Kernel }
+import ./pages { Frame }
 import ./refusals { Refusal }
+import ./scheduler { Turn }
+import ./spaces { Mapping }
+import ./timers { Setting }
 
 // Why a process is spawned. All but a member are helpers, which exit before the job resumes.
 pub type Role =
@@ -29,10 +33,18 @@ pub type Call =
   | seek(Descriptor, position: Int)
   | dup2(source: Descriptor, target: Descriptor)
   | close(Descriptor)
+  | grow(Descriptor, size: Int)
+  | clone_pages(Descriptor, Run)
+  | map_private(Run)
+  | map_shared(Descriptor, Mapping)
+  | set_timer(id: Int, Setting)
+  | set_context(Box<Context>)
+  | set_turn(Turn)
 
 pub data Step { pid: Pid, call: Call }
 
-pub fn Step.perform(self, image: Image, edit machine: Kernel) fails Refusal {
+// `stored` has the frame that holds each of the image's pages.
+pub fn Step.perform(self, image: Image, stored: [Frame], edit machine: Kernel) fails Refusal {
   if not machine.tasks.has(@pid) { fail Refusal.no_process }
   match @call {
     :spawn(child, inherited, _) => machine.spawn(@pid, child, inherited)
@@ -53,9 +65,23 @@ pub fn Step.perform(self, image: Image, edit machine: Kernel) fails Refusal {
     :seek(descriptor, position) => machine.seek(@pid, descriptor, position)
     :dup2(source, target) => machine.dup2(@pid, source, target)
     :close(descriptor) => machine.close(@pid, descriptor)
+    :grow(descriptor, size) => machine.grow(@pid, descriptor, size)
+    :clone_pages(descriptor, run) =>
+      machine.clone_pages(@pid, descriptor, run.first_page, frames_of(run, stored))
+    :map_private(run) => machine.map_private(@pid, run.first_page, frames_of(run, stored))
+    :map_shared(descriptor, mapping) => {
+      machine.map(@pid, descriptor, mapping.first_page, mapping.page_count, mapping.file_page)
+    }
+    :set_timer(id, setting) => machine.set_timer(@pid, id, setting)
+    :set_context(context) => machine.tasks[@pid].context = context.value
+    :set_turn(turn) => machine.scheduler.turn = turn
   }
 }
 
 fn path_of(image: Image, file: Size?) -> Str {
   if file is some(number) { image.disk[number].path } else { files.console_path }
+}
+
+fn frames_of(run: Run, stored: [Frame]) -> List<Frame> {
+  List.filled_by(run.page_count, offset => stored[run.stored(offset)])
 }

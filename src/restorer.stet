@@ -1,0 +1,61 @@
+// Rebuilds a job on a new machine, from its image.
+import ./freezer
+import ./images { Image }
+import ./jobs { Job }
+import ./kernel { Kernel }
+import ./packing
+import ./pages { Frame, Frames }
+import ./planner
+import ./processor
+import ./refusals { Refusal }
+import ./family { Pid }
+
+// An image that this program wrote gives none of these.
+pub type RestoreError =
+  | impossible_family(Pid)
+  | bad_page(Size)
+  | refused(step: Size, Refusal)  // Steps are numbered from 1.
+  | differs
+
+// Returns the job, ready to run. The image has to be consistent.
+pub fn restore(image: Image) -> Job fails RestoreError {
+  // Nothing runs here, and nothing is made ready to run until the machine holds exactly what the
+  // image does. In particular it has the image's processes and no others, so no helper is left.
+  claim processor.compute never called
+  claim before Kernel.resume(machine) {
+    machine.family.identities() == image.processes.map(process => process.identity)
+  }
+
+  claim before Kernel.resume(_) { last freezer.freeze returned rebuilt and rebuilt == image }
+  claim if succeeds { Kernel.resume called }
+
+  var job = Job { program: image.program, machine: rebuild(image) }
+  if freezer.freeze(job) != image { fail RestoreError.differs }
+  job.machine.resume()
+  job
+}
+
+fn rebuild(image: Image) -> Kernel fails RestoreError {
+  steps = planner.plan(image) catch family { fail RestoreError.impossible_family(family.pid) }
+  var machine = Kernel {}
+  stored = load_pages(image, edit machine.memory)
+  for at, step in steps {
+    step.perform(image, stored, edit machine) catch refusal {
+      fail RestoreError.refused(at + 1, refusal)
+    }
+  }
+
+  for frame in stored { machine.memory.release(frame) }
+  machine
+}
+
+fn load_pages(image: Image, edit memory: Frames) -> List<Frame> {
+  var frames = List<Frame>()
+  for at, packed in image.pages {
+    frame = memory.allocate()
+    if not packing.unpack(packed, edit memory.page(frame)) { fail RestoreError.bad_page(at) }
+    frames.push(frame)
+  }
+
+  frames
+}
