@@ -78,7 +78,7 @@ pub fn Step.perform(self, image: Image, stored: [Frame], edit machine: Kernel) f
   }
 }
 
-fn path_of(image: Image, file: Size?) -> Str {
+pub fn path_of(image: Image, file: Size?) -> Str {
   if file is some(number) { image.disk[number].path } else { files.console_path }
 }
 
