@@ -3,16 +3,39 @@ import cli
 import io
 import system
 import ./assembler
+import ./freezer
+import ./images { Image }
 import ./jobs { Job }
+import ./planner
+import ./reports
+import ./restorer
+import ./timers { Time }
 
 // Freezes a family of simulated processes into an image, and rebuilds it by system calls.
 type Command =
-  | run(job: cli.File)  // start a job from its source
+  | run(job: cli.File, Checkpoint)  // start a job from its source
+  | restore(folder: cli.File, Checkpoint)  // rebuild a frozen job, and let it go on
+  | show(folder: cli.File)  // print what an image holds, and the steps that restore it
+
+data Checkpoint {
+  freeze_after: TickCount?,  // freeze the job once it has run for this many more ticks
+  save: cli.File?,           // the folder for its image and its restoration steps
+} where (freeze_after is none) == (save is none), "--freeze-after and --save go together"
+
+type TickCount = Int where it >= 0, "can't be negative"
 
 Command is cli.Cli
 
-// The ways that a command can fail. Each holds the message for the user.
-type Failure = job_failed(Text) | bad_input(Text) | write_failed(Text)
+Checkpoint is cli.Cli {
+  freeze_after as "--freeze-after TICKS", save as "--save FOLDER"
+}
+
+// The ways that a command can fail. Those that hold a text hold the message for the user.
+type Failure = job_failed(Text) | bad_input(Text) | write_failed(Text) | nothing_to_freeze
+
+fn image_path(folder: Path) -> Path { "{folder}/checkpoint.img" }
+
+fn steps_path(folder: Path) -> Path { "{folder}/steps.txt" }
 
 fn load_job(path: Path) -> Job {
   source = io.read_text(path) catch error { fail Failure.bad_input("{error}") }
@@ -23,21 +46,74 @@ fn load_job(path: Path) -> Job {
   Job.start(program)
 }
 
+fn load_image(folder: Path) -> Image {
+  file = io.read(image_path(folder)) catch error { fail Failure.bad_input("{error}") }
+  images.decode(file) catch damage { fail unusable(damage.message) }
+}
+
+fn unusable(reason: Str) -> Failure { :bad_input("the image can't be restored: {reason}") }
+
+fn restore_job(image: Image) -> Job {
+  restorer.restore(image) catch error { fail unusable(error.message()) }
+}
+
+// The image is dropped here, so it takes no memory while the job runs.
+fn resume(folder: Path) -> Job { restore_job(load_image(folder)) }
+
+fn show(folder: Path) {
+  image = load_image(folder)
+  _ = restore_job(image)  // Only steps that work are shown.
+  print("{reports.contents(image)}\n{steps_of(image)}")
+}
+
+fn steps_of(image: Image) -> Text {
+  plan = planner.plan(image) catch _ { panic("a family that has existed has a plan") }
+  reports.listing(image, plan)
+}
+
 fn print(bytes: [u8]) {
   io.write_stdout(bytes) catch error { fail Failure.write_failed("output was lost: {error}") }
 }
 
-fn run(take job: Job) {
-  match job.run(none, print) {
-    :ended(0) | :time_up => {}
+// Returns true if the job reached the deadline, and false if it succeeded before then.
+fn run_until(edit job: Job, deadline: Time?) -> Bool {
+  match job.run(deadline, print) {
+    :time_up => true
+    :ended(0) => false
     :ended(status) => fail Failure.job_failed("the job exited with status {status}")
     :stuck => fail Failure.job_failed("the job is stuck: all of its processes are waiting")
   }
 }
 
+fn run(take job: Job, checkpoint: Checkpoint) {
+  (some(ticks), some(folder)) = (checkpoint.freeze_after, checkpoint.save) else {
+    _ = run_until(edit job, none)
+    return
+  }
+
+  // A mistyped folder should be found out before hours of work, and not after.
+  io.make_folders(folder.path()) catch error { fail Failure.write_failed("{error}") }
+  if not run_until(edit job, job.machine.now + ticks) { fail Failure.nothing_to_freeze }
+
+  image = freezer.freeze(job)
+  file = images.encode(image)
+  save(folder.path(), file, steps_of(image)) catch error { fail Failure.write_failed("{error}") }
+  io.print_error("ptc: froze {reports.summary(image)} into {file.size.with_commas()} bytes")
+}
+
+// Each file is replaced whole. The old steps go first, so they're never beside the new image.
+fn save(folder: Path, image_file: [u8], listing: Str) {
+  _lock = io.lock("{folder}/")
+  io.remove(steps_path(folder))
+  io.save(image_path(folder), image_file)
+  io.save(steps_path(folder), listing)
+}
+
 fn perform(command: Command) {
   match command {
-    :run(source) => run(load_job(source.path()))
+    :run(source, checkpoint) => run(load_job(source.path()), checkpoint)
+    :restore(folder, checkpoint) => run(resume(folder.path()), checkpoint)
+    :show(folder) => show(folder.path())
   }
 }
 
@@ -52,6 +128,7 @@ fn main() -> u8 {
       :job_failed(message) => report(1, message)
       :bad_input(message) => report(2, message)
       :write_failed(message) => report(3, message)
+      :nothing_to_freeze => report(4, "the job has finished, so there's nothing to freeze")
     }
   }
 

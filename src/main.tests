@@ -1,5 +1,8 @@
 // These tests run the real main on a simulated machine.
-import server/scenarios { CommandResult, run_command, write_file }
+import server/scenarios {
+  CommandResult, check_all_or_nothing, check_concurrent, read_file, read_file_bytes, run_command,
+  write_file,
+}
 
 const curves_job: [u8] = embed "../examples/curves.job"
 
@@ -20,9 +23,23 @@ const curves_output = """
 
   """
 
+const short_job = `
+  pipe r1, r2
+  print r2, "unread"
+  fork r0
+  store 0, r0
+  timer 0, 1000, 0
+  await r0, 0
+  `
+
 // Runs a test's commands on a machine that has these jobs.
 fn with_tool(scene: fn()) {
-  scenarios.run(main, autostart: false, files: [("curves.job", curves_job)], scene)
+  scenarios.run(
+    main,
+    autostart: false,
+    files: [("curves.job", curves_job), ("short.job", short_job)],
+    scene,
+  )
 }
 
 test "the example counts the points on its curves" with scenarios {
@@ -49,5 +66,80 @@ test "a job that fails, is stuck or can't be read" with scenarios {
       == CommandResult { exit_code: 2, stderr: "ptc: line 2: there's no instruction named frok\n" }
     expect run_command("run x")
       == CommandResult { exit_code: 2, stderr: "ptc: \"x\": no such file or folder\n" }
+  })
+}
+
+test "the example gives the same results over several maintenance windows" with scenarios {
+  with_tool(() => {
+    var last = run_command("run curves.job --freeze-after 150000 --save ck")
+    var printed = copy last.stdout
+    var checkpoints = 0
+    while last.exit_code == 0 {
+      expect last.stderr.starts_with("ptc: froze ")
+      expect run_command("show ck").stdout
+        .ends_with(read_file("ck/steps.txt") else panic("it was just saved"))
+      checkpoints += 1
+      last = run_command("restore ck --freeze-after 150000 --save ck")
+      printed.add(last.stdout)
+    }
+
+    expect last.exit_code == 4 and checkpoints == 5 and printed == curves_output
+    expect last.stderr == "ptc: the job has finished, so there's nothing to freeze\n"
+    expect run_command("restore ck") == CommandResult { stdout: last.stdout }
+  })
+}
+
+test "a damaged or missing image is refused" with scenarios {
+  with_tool(() => {
+    command = each("show ck", "restore ck")
+    expect run_command(command) == CommandResult {
+      exit_code: 2,
+      stderr: "ptc: \"ck/checkpoint.img\": no such file or folder\n",
+    }
+
+    expect run_command("run short.job --freeze-after 0 --save ck").exit_code == 0
+    var file = read_file_bytes("ck/checkpoint.img") else panic("it was just saved")
+    file.pop()
+    write_file("ck/checkpoint.img", file)
+    expect run_command(command) == CommandResult {
+      exit_code: 2,
+      stderr: "ptc: the image can't be restored: it's damaged or incomplete\n",
+    }
+  })
+}
+
+test "bad options are refused before the job starts" with scenarios {
+  with_tool(() => {
+    (options, exit_code) = each(
+      ("--freeze-after 5", 2),
+      ("--save ck", 2),
+      ("--freeze-after -1 --save ck", 2),
+      ("--freeze-after 900000 --save short.job", 3),
+    )
+    result = run_command("run curves.job {options}")
+    expect result.exit_code == exit_code and result.stdout == ""
+  })
+}
+
+test "whatever fails during a save, the old image or the new one is left" with scenarios {
+  with_tool(() => {
+    expect run_command("run short.job --freeze-after 2 --save ck").exit_code == 0
+    check_all_or_nothing("run short.job --freeze-after 50 --save ck", reads: ["show ck"])
+  })
+}
+
+table Concurrent | arguments: Str {
+  save_early     | "run short.job --freeze-after 3 --save ck"
+  save_late      | "run short.job --freeze-after 50 --save ck"
+  show           | "show ck"
+}
+
+test "two commands at once act as if one ran after the other" (
+  first: Concurrent,
+  second: Concurrent,
+) with scenarios {
+  with_tool(() => {
+    expect run_command("run short.job --freeze-after 2 --save ck").exit_code == 0
+    check_concurrent(first.arguments, second.arguments)
   })
 }

@@ -1,4 +1,5 @@
 // Rebuilds a job on a new machine, from its image.
+import ./family { Pid }
 import ./freezer
 import ./images { Image }
 import ./jobs { Job }
@@ -8,7 +9,6 @@ import ./pages { Frame, Frames }
 import ./planner
 import ./processor
 import ./refusals { Refusal }
-import ./family { Pid }
 
 // An image that this program wrote gives none of these.
 pub type RestoreError =
@@ -16,6 +16,15 @@ pub type RestoreError =
   | bad_page(Size)
   | refused(step: Size, Refusal)  // Steps are numbered from 1.
   | differs
+
+pub fn RestoreError.message(self) -> Text {
+  match self {
+    :impossible_family(pid) => "process {pid} can't have got into its session"
+    :bad_page(page) => "page {page} is malformed"
+    :refused(step, refusal) => "step {step} was refused: {refusal.message}"
+    :differs => "the rebuilt job differs from it"
+  }
+}
 
 // Returns the job, ready to run. The image has to be consistent.
 pub fn restore(image: Image) -> Job fails RestoreError {

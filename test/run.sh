@@ -22,6 +22,16 @@ examples=$(dirname "$0")/../examples
 
 expect_exit 0 "$PROGRAM" run "$examples/curves.job"
 expect_text out 'x + 8 has 9912 points'
+mv out uninterrupted
+
+expect_exit 0 "$PROGRAM" run "$examples/curves.job" --freeze-after 300000 --save window
+expect_text window/steps.txt "a helper, in place of the group's founder"
+mv out before
+expect_exit 0 "$PROGRAM" restore window
+cat before out | diff uninterrupted -
+
+expect_exit 0 "$PROGRAM" show window
+expect_text out 'read pipe 0, with 40 bytes unread'
 
 expect_exit 2 "$PROGRAM" run missing
 expect_text err 'no such file or folder'
