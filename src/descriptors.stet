@@ -1,51 +1,48 @@
 // A process's descriptor table. The kernel keeps one for each process, and the planner uses its
 // own to predict which numbers the kernel will give out.
+import sorted { SortedMap, SortedSet }
 
 pub type Descriptor = Int where it >= 0
 
 // `file` identifies an open file, which is what holds a position.
 pub data Entry { descriptor: Descriptor, file: Int }
 
-// The entries are sorted by descriptor, so a high number costs no more than a low one.
-pub type Table { pub readonly entries: List<Entry> = [] }
+// No call takes time in proportion to the table's size, or to how high a descriptor is.
+pub type Table {
+  files: SortedMap<Int, Int> = SortedMap.new(),
+  searched: Descriptor = 0,  // The search for a free descriptor has passed all those below this.
+  gaps: SortedSet<Int> = SortedSet.new(),  // the ones among them that are free now
+}
 
 pub fn Table.new() -> Table { Table {} }
 
-fn Table.position(self, descriptor: Int) -> Int {
-  @entries.partition_point(entry => entry.descriptor < descriptor)
+// In order of descriptor.
+pub fn Table.entries(self) -> List<Entry> {
+  @files.iter().map((descriptor, file) => Entry { descriptor, file })
 }
 
-pub fn Table.file(self, descriptor: Int) -> Int? {
-  entry = try @entries.get(@position(descriptor))
-  if entry.descriptor == descriptor { entry.file } else { none }
-}
+pub fn Table.file(self, descriptor: Int) -> Int? { @files.get(descriptor) }
 
 // Returns the file that the descriptor referred to before.
 pub fn Table.put(edit self, descriptor: Descriptor, file: Int) -> Int? {
-  at = @position(descriptor)
-  if at < @entries.size and @entries[at].descriptor == descriptor {
-    return replace(edit @entries[at].file, file)
-  }
-
-  @entries.insert(at, Entry { descriptor, file })
-  none
+  _ = @gaps.remove(descriptor)
+  @files.put(descriptor, file)
 }
 
 // Gives the file the lowest descriptor that's free.
 pub fn Table.add(edit self, file: Int) -> Descriptor {
-  // Below the first gap, each descriptor equals its position.
-  var low = 0, high: Int = @entries.size
-  while low < high {
-    middle = (low + high) / 2
-    if @entries[middle].descriptor == middle { low = middle + 1 } else { high = middle }
+  lowest = @gaps.pop_first() else {
+    while @files.has(@searched) { @searched += 1 }
+    _ = @files.put(@searched, file)
+    return @searched
   }
 
-  @entries.insert(low, Entry { descriptor: low, file })
-  low
+  _ = @files.put(lowest, file)
+  lowest
 }
 
 pub fn Table.remove(edit self, descriptor: Int) -> Int? {
-  file = try @file(descriptor)
-  @entries.remove(@position(descriptor))
+  file = try @files.remove(descriptor)
+  if descriptor < @searched { _ = @gaps.add(descriptor) }
   file
 }

@@ -15,7 +15,7 @@ test "a table agrees with a Map" (actions: List<Action>) {
       :remove(number) => expect actual.remove(number) == model.swap_remove(number)
     }
 
-    expect actual.entries.map(entry => (Int(entry.descriptor), entry.file))
+    expect actual.entries().map(entry => (Int(entry.descriptor), entry.file))
       == model.map((descriptor, held) => (descriptor, held)).sorted()
   }
 }

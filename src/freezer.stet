@@ -48,7 +48,7 @@ fn save_task(task: Task, take runs: List<Run>, edit open_files: Numbering, now: 
     context: task.context,
     runs,
     mappings: task.space.mappings,
-    descriptors: save_descriptors(task.descriptors.entries, edit open_files),
+    descriptors: save_descriptors(task.descriptors.entries(), edit open_files),
     timers: task.timers.map((id, timer) => (id, timer.setting(now))).sorted_by(timer => timer.0),
   }
 }

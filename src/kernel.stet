@@ -54,7 +54,7 @@ pub fn Kernel.start_job() -> Kernel {
 pub fn Kernel.fork(edit self, parent: Pid) -> Pid {
   child = @family.fork(parent)
   task = @tasks[parent]
-  for entry in task.descriptors.entries { @files.retain(entry.file) }
+  for entry in task.descriptors.entries() { @files.retain(entry.file) }
   space = task.space.share(edit @memory)
   @tasks[child] = Task { context: task.context, space, descriptors: task.descriptors }
   @scheduler.wake(child)
@@ -69,7 +69,7 @@ pub fn Kernel.spawn(edit self, parent: Pid, child: Pid, inherited: [Descriptor])
   }
 
   @family.spawn(parent, child)
-  for entry in task.descriptors.entries { @files.retain(entry.file) }
+  for entry in task.descriptors.entries() { @files.retain(entry.file) }
   @tasks[child] = task
 }
 
@@ -83,7 +83,7 @@ pub fn Kernel.resume(edit self) {
 pub fn Kernel.exit(edit self, pid: Pid, status: u8) {
   var task = @tasks.swap_remove(pid) else fail Refusal.no_process
   task.space.private.clear(edit @memory)
-  for entry in task.descriptors.entries { @files.release(entry.file) }
+  for entry in task.descriptors.entries() { @files.release(entry.file) }
   @scheduler.suspend(pid)
 
   parent = @family.identity(pid).parent

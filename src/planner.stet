@@ -162,7 +162,7 @@ fn Script.arrange_descriptors(edit self, layout: Layout, final: [Entry]) {
     @dup2(source, entry.descriptor, entry.file)
   }
 
-  for entry in reverse copy @table.entries {
+  for entry in reverse @table.entries() {
     if not final_numbers.has(entry.descriptor) { @close(entry.descriptor) }
   }
 }

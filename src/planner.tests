@@ -68,7 +68,7 @@ fn make_random_call(edit machine: Kernel, edit rng: random.Rng) {
 fn sharing(machine: Kernel) -> List<((Pid, Int), (Pid, Int))> {
   var first_users = Map<Int, (Pid, Int)>(), pairs = List<((Pid, Int), (Pid, Int))>()
   for pid in live_pids(machine) {
-    for entry in machine.tasks[pid].descriptors.entries {
+    for entry in machine.tasks[pid].descriptors.entries() {
       user: (Pid, Int) = (pid, entry.descriptor)
       pairs.push((user, first_users.get_or_insert(entry.file, user)))
     }
@@ -87,6 +87,6 @@ test "descriptors share after a restoration just as they did before" (seed: u32)
   var restored = Kernel {}
   for step in plan(image) { step.perform(image, [], edit restored) }
   expect sharing(restored) == sharing(original)
-  expect restored.tasks[1].descriptors.entries.is_empty()
+  expect restored.tasks[1].descriptors.entries().is_empty()
   expect freezer.freeze(Job { program: Program {}, machine: restored }) == image
 }
