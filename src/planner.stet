@@ -17,7 +17,8 @@ type Layout {
   image: read Image,
   nodes: [Node],
   inherited: List<List<Int>>,
-  pipe_ends: Map<(Int, Bool), Int>,  // the open file for a pipe's number and whether it's to read
+  pipe_ends: Map<(Int, Bool), Int>,    // the open file for a pipe's number and whether it's to read
+  usual_places: Map<Int, Descriptor>,  // each open file's number in the first process that has it
 }
 
 // One process's steps so far, and the descriptors that it will have after them.
@@ -35,8 +36,15 @@ pub fn plan(image: Image) -> List<Step> fails ImpossibleFamily {
     if file.target is :pipe(pipe) { pipe_ends[(pipe, file.mode.can_read)] = at }
   }
 
+  var usual_places = Map<Int, Descriptor>()
+  for node in tree.nodes {
+    for entry in final_descriptors(image, node) {
+      _ = usual_places.get_or_insert(entry.file, entry.descriptor)
+    }
+  }
+
   inherited = inheritance.inherited_files(image, tree.nodes)
-  layout = Layout { image, nodes: tree.nodes, inherited, pipe_ends }
+  layout = Layout { image, nodes: tree.nodes, inherited, pipe_ends, usual_places }
   var all = List<Step>(), at_birth = List.filled(tree.nodes.size, List<Entry>())
   for at, node in tree.nodes {
     var script = Script.inheriting(at_birth[at])
@@ -87,8 +95,8 @@ fn Script.load(edit self, task: SavedTask) {
   @calls.push(:set_context(Box.of(task.context)))
 }
 
-// Each file is opened just before the first child that needs it, and closed just after the last.
-// That's what most programs do, so descriptors tend to land on their old numbers.
+// Each file is opened just before the first child that needs it, and closed just after the last,
+// which keeps the table small.
 fn Script.spawn_children(edit self, layout: Layout, node: Node, edit at_birth: [List<Entry>]) {
   var last_heirs = Map<Int, Int>()
   for child in node.children {
@@ -102,8 +110,11 @@ fn Script.spawn_children(edit self, layout: Layout, node: Node, edit at_birth: [
     heir = layout.nodes[child]
     if not heir.is_early and replace(edit needs_setsid, false) { @calls.push(:setsid) }
 
-    var entries =
-      layout.inherited[child].map(file => Entry { descriptor: @obtain(layout, file), file })
+    var entries = layout.inherited[child].map(file => Entry {
+      descriptor: @obtain_for_heir(layout, file),
+      file,
+    })
+
     entries.sort_by_int(entry => entry.descriptor)
     @calls.push(:spawn(heir.pid, entries.map(entry => entry.descriptor), heir.role))
     for entry in reverse entries {
@@ -145,21 +156,44 @@ fn Script.open_pipe(edit self, layout: Layout, pipe: Size) {
   }
 }
 
-// Moves the open files to their final numbers. Each of those is written at most once, and a file
-// whose only descriptor is in the way is first moved to a number that nothing needs.
+// Returns a descriptor to hand a file down by. Heirs mostly want it at the same number, so it's
+// moved there once here, if that number is free, and not by each of them.
+fn Script.obtain_for_heir(edit self, layout: Layout, file: Int) -> Descriptor {
+  place = @obtain(layout, file)
+  usual = layout.usual_places[file]
+  if @table.file(usual) is not none { return place }
+  @dup2(Entry { descriptor: usual, file })
+  @close(place)
+  usual
+}
+
+// Moves the open files to their final numbers, each of which is written at most once.
+//
+// If a file's only descriptor is in the way, that file moves first, and so on along the chain. A
+// chain that comes back to its start is broken by way of a number that nothing needs.
 fn Script.arrange_descriptors(edit self, layout: Layout, final: [Entry]) {
   final_numbers = Set.of(final.map(entry => entry.descriptor))
-  var spare: Descriptor = 0
+  var homes = Map<Int, Entry>(), chain = List<Entry>(), spare: Descriptor = 0
+  for entry in reverse final { homes[entry.file] = entry }
+
   for entry in final {
-    source = @obtain(layout, entry.file)
-    occupant = @table.file(entry.descriptor)
-    if occupant == entry.file { continue }
-    if occupant is some(file) and @places[file] == entry.descriptor {
-      while final_numbers.has(spare) or @table.file(spare) is not none { spare += 1 }
-      @dup2(entry.descriptor, spare, file)
+    _ = @obtain(layout, entry.file)
+    if @table.file(entry.descriptor) == entry.file { continue }
+
+    var blocked = entry
+    chain.push(blocked)
+    while @table.file(blocked.descriptor) is some(file) and @places[file] == blocked.descriptor {
+      if file == entry.file {
+        while final_numbers.has(spare) or @table.file(spare) is not none { spare += 1 }
+        @dup2(Entry { descriptor: spare, file })
+        break
+      }
+
+      blocked = homes.get(file) else break
+      chain.push(blocked)
     }
 
-    @dup2(source, entry.descriptor, entry.file)
+    while chain.pop() is some(move) { @dup2(move) }
   }
 
   for entry in reverse @table.entries() {
@@ -174,10 +208,10 @@ fn Script.add(edit self, file: Int) -> Descriptor {
   descriptor
 }
 
-fn Script.dup2(edit self, source: Descriptor, target: Descriptor, file: Int) {
-  @calls.push(:dup2(source, target))
-  _ = @table.put(target, file)
-  @places[file] = target
+fn Script.dup2(edit self, target: Entry) {
+  @calls.push(:dup2(@places[target.file], target.descriptor))
+  _ = @table.put(target.descriptor, target.file)
+  @places[target.file] = target.descriptor
 }
 
 fn Script.close(edit self, descriptor: Descriptor) {

@@ -43,7 +43,17 @@ test "two descriptors that have traded places go through a spare" {
   expect calls_of(
     2,
     `close 2; pipe r0, r1; dup2 3, 0; dup2 2, 1; close 2; close 3; spin: jump spin`,
-  ) == [:pipe(0, 1), :dup2(0, 2), :dup2(1, 0), :dup2(2, 1), :close(2)]
+  ) == [:pipe(0, 1), :dup2(1, 2), :dup2(0, 1), :dup2(2, 0), :close(2)]
+}
+
+test "heirs get a file at the number that they want" {
+  source = `
+    close 0; close 1; close 2; pipe r0, r1; dup2 0, 8; dup2 1, 9; close 0; close 1
+    fork r0; spin: jump spin
+    `
+  expect calls_of(2, source)
+    == [:pipe(0, 1), :dup2(0, 8), :close(0), :dup2(1, 9), :close(1), :spawn(3, [8, 9], :member)]
+  expect calls_of(3, source).is_empty()
 }
 
 fn live_pids(machine: Kernel) -> List<Pid> { machine.tasks.keys().filter(pid => pid != 1).sorted() }

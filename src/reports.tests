@@ -41,45 +41,44 @@ test "a restoration's steps" {
        5  [1] open("a\n", update) = 0
        6  [1] seek(0, 3)
        7  [1] pipe() = 1, 2
-       8  [1] spawn(2, inherit [0, 1, 2])
+       8  [1] dup2(2, 3)
        9  [1] close(2)
-      10  [1] spawn(3, inherit [0, 1])  # a helper, in place of the session's founder
-      11  [1] close(1)
-      12  [1] close(0)
-      13  [2] spawn(5, inherit [])
-      14  [2] open("/dev/console", update) = 3
-      15  [2] dup2(1, 4)
-      16  [2] dup2(3, 1)
-      17  [2] dup2(2, 5)
-      18  [2] dup2(4, 2)
-      19  [2] dup2(5, 3)
-      20  [2] close(5)
-      21  [2] close(4)
-      22  [2] map_private(0x0..0x2000, stored pages 1 to 2)
-      23  [2] open("a\n", update) = 4
-      24  [2] map_shared(4, 0x8000..0x9000, offset 0)
-      25  [2] close(4)
-      26  [2] set_timer(3, remaining 525, interval 7, expirations 0)
-      27  [2] set_context(instruction 15, [5, 0, 0, 0, 0, 0, 0, 0, 0, 0, 0, 0, 0, 0, 0, 0])
-      28  [3] setsid()
-      29  [3] spawn(4, inherit [0, 1])
-      30  [3] close(1)
-      31  [3] close(0)
-      32  [4] dup2(1, 2)
+      10  [1] spawn(2, inherit [0, 1, 3])
+      11  [1] close(3)
+      12  [1] dup2(1, 2)
+      13  [1] close(1)
+      14  [1] spawn(3, inherit [0, 2])  # a helper, in place of the session's founder
+      15  [1] close(2)
+      16  [1] close(0)
+      17  [2] spawn(5, inherit [])
+      18  [2] open("/dev/console", update) = 2
+      19  [2] dup2(2, 4)
+      20  [2] dup2(1, 2)
+      21  [2] dup2(4, 1)
+      22  [2] close(4)
+      23  [2] map_private(0x0..0x2000, stored pages 1 to 2)
+      24  [2] open("a\n", update) = 4
+      25  [2] map_shared(4, 0x8000..0x9000, offset 0)
+      26  [2] close(4)
+      27  [2] set_timer(3, remaining 525, interval 7, expirations 0)
+      28  [2] set_context(instruction 15, [5, 0, 0, 0, 0, 0, 0, 0, 0, 0, 0, 0, 0, 0, 0, 0])
+      29  [3] setsid()
+      30  [3] spawn(4, inherit [0, 2])
+      31  [3] close(2)
+      32  [3] close(0)
       33  [4] dup2(0, 9)
-      34  [4] close(1)
-      35  [4] close(0)
-      36  [4] map_private(0x0..0x1000, stored page 3)
-      37  [4] map_private(0x1000..0x2000, stored page 2)
-      38  [4] open("a\n", update) = 0
-      39  [4] map_shared(0, 0x8000..0x9000, offset 0)
-      40  [4] close(0)
-      41  [4] set_context(instruction 24, [1, 3, 0, 0, 0, 0, 0, 0, 0, 0, 0, 0, 0, 0, 0, 0])
-      42  [3] exit(0)
-      43  [5] exit(0)
-      44  [1] set_next_pid(6)
-      45  [1] set_turn(6, used 0)
-      46  [1] resume()  # once the family is found to match the image
+      34  [4] close(0)
+      35  [4] map_private(0x0..0x1000, stored page 3)
+      36  [4] map_private(0x1000..0x2000, stored page 2)
+      37  [4] open("a\n", update) = 0
+      38  [4] map_shared(0, 0x8000..0x9000, offset 0)
+      39  [4] close(0)
+      40  [4] set_context(instruction 24, [1, 3, 0, 0, 0, 0, 0, 0, 0, 0, 0, 0, 0, 0, 0, 0])
+      41  [3] exit(0)
+      42  [5] exit(0)
+      43  [1] set_next_pid(6)
+      44  [1] set_turn(6, used 0)
+      45  [1] resume()  # once the family is found to match the image
 
     `
 }
