@@ -46,6 +46,8 @@ pub fn Family.identity(self, pid: Pid) -> Identity { @members[pid].identity }
 
 // Returns every process but init, in order of id.
 pub fn Family.identities(self) -> List<Identity> {
+  claim every pid, member in @members { pid == init_pid or result.has(member.identity) }
+
   var all =
     @members.filter_map((pid, member) => if pid != init_pid { member.identity } else { none })
   all.sort_by_int(identity => identity.pid)

@@ -4,7 +4,7 @@
 // own numbering or clock is kept. So two machines whose jobs are in the same state give equal
 // images, which is how a restoration is checked.
 import ./descriptors { Entry }
-import ./files { OpenFile }
+import ./files { Files, OpenFile }
 import ./images { Image, Run, SavedFile, SavedProcess, SavedTask }
 import ./jobs { Job }
 import ./kernel { Task }
@@ -13,8 +13,10 @@ import ./pages { Frame, Frames, PageTable }
 import ./timers { Time }
 
 pub fn freeze(job: Job) -> Image {
+  claim result.processes.map(process => process.identity) == job.machine.family.identities()
+
   machine = job.machine
-  var store = PageStore.new(machine.memory), open_files = Numbering {}, pipes = Numbering {}
+  var store = PageStore.new(machine.memory), open_files = Numbering {}
   disk = machine.files.disk.map(file => {
     SavedFile { path: file.path, size: file.size, runs: store.add(machine.memory, file.pages) }
   })
@@ -25,17 +27,12 @@ pub fn freeze(job: Job) -> Image {
     SavedProcess { identity, task: save_task(task, runs, edit open_files, machine.now) }
   })
 
-  saved_files = open_files.ids.map(id => {
-    file = machine.files.open_file(id)
-    :pipe(pipe) = file.target else return file
-    OpenFile { ..file, target: :pipe(pipes.number(pipe)) }
-  })
-
+  (saved_files, pipes) = save_open_files(machine.files, open_files.ids)
   Image {
     program: job.program,
     pages: store.into_pages(),
     disk,
-    pipes: pipes.ids.map(pipe => copy machine.files.unread(pipe)),
+    pipes,
     open_files: saved_files,
     processes,
     next_pid: machine.family.next_pid,
@@ -43,7 +40,46 @@ pub fn freeze(job: Job) -> Image {
   }
 }
 
+// Returns the open files, and the unread bytes of the pipes that they refer to.
+fn save_open_files(files: Files, ids: [Int]) -> (List<OpenFile>, List<List<u8>>) {
+  // Each keeps its position and mode, and each end of a pipe leads to exactly its unread bytes.
+  claim result.0.size == ids.size
+  claim every at, id in ids {
+    if files.open_file(id).target is :pipe(pipe) {
+      result.0[at].mode == files.open_file(id).mode
+        and result.0[at].target is :pipe(number)
+        and number < result.1.size
+        and result.1[number] == files.unread(pipe)
+    } else {
+      result.0[at] == files.open_file(id)
+    }
+  }
+
+  var saved = List<OpenFile>(), pipes = Numbering {}
+  for done, id in ids {
+    invariant saved.size == done
+    invariant every at in 0..done {
+      if files.open_file(ids[at]).target is :pipe(pipe) {
+        saved[at].mode == files.open_file(ids[at]).mode
+          and saved[at].target is :pipe(number)
+          and pipes.ids.get(number) == pipe
+      } else {
+        saved[at] == files.open_file(ids[at])
+      }
+    }
+
+    var file = files.open_file(id)
+    if file.target is :pipe(pipe) { file.target = :pipe(pipes.number(pipe)) }
+    saved.push(file)
+  }
+
+  (saved, pipes.ids.map(pipe => copy files.unread(pipe)))
+}
+
 fn save_task(task: Task, take runs: List<Run>, edit open_files: Numbering, now: Time) -> SavedTask {
+  claim result.timers.size == task.timers.size
+  claim every id, timer in task.timers { result.timers.has((id, timer.setting(now))) }
+
   SavedTask {
     context: task.context,
     runs,

@@ -88,6 +88,13 @@ pub fn decode(file: [u8]) -> Image fails Damage {
   image
 }
 
+// An image is read back exactly as it was written.
+pub proof fn reads_back(image: Image) {
+  require image.is_consistent()
+
+  claim decode(encode(image)) succeeds and decode(encode(image)) == image
+}
+
 // Whether every reference leads somewhere, so that a restoration can be planned. It may still be
 // of a family that can't exist, which the kernel then refuses to build.
 pub fn Image.is_consistent(self) -> Bool {
