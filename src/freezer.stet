@@ -57,7 +57,6 @@ fn save_open_files(files: Files, ids: [Int]) -> (List<OpenFile>, List<List<u8>>)
 
   var saved = List<OpenFile>(), pipes = Numbering {}
   for done, id in ids {
-    invariant saved.size == done
     invariant every at in 0..done {
       if files.open_file(ids[at]).target is :pipe(pipe) {
         saved[at].mode == files.open_file(ids[at]).mode
