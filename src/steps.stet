@@ -54,13 +54,13 @@ pub fn Step.perform(self, image: Image, stored: [Frame], edit machine: Kernel) f
     :wait(child) => machine.family.wait_for(@pid, child)
     :set_next_pid(pid) => machine.family.next_pid = pid
     :open(file, mode, opened) => {
-      if machine.open(@pid, path_of(image, file), mode) != opened { fail Refusal.bad_descriptor }
+      if machine.open(@pid, path_of(image, file), mode) != opened { mispredicted() }
     }
     :pipe(read_end, write_end) => {
-      if machine.pipe(@pid) != (read_end, write_end) { fail Refusal.bad_descriptor }
+      if machine.pipe(@pid) != (read_end, write_end) { mispredicted() }
     }
     :refill(write_end, pipe) => {
-      if not machine.write(@pid, write_end, image.pipes[pipe]) { fail Refusal.out_of_range }
+      if not machine.write(@pid, write_end, image.pipes[pipe]) { panic("a new pipe is empty") }
     }
     :seek(descriptor, position) => machine.seek(@pid, descriptor, position)
     :dup2(source, target) => machine.dup2(@pid, source, target)
@@ -76,6 +76,10 @@ pub fn Step.perform(self, image: Image, stored: [Frame], edit machine: Kernel) f
     :set_context(context) => machine.tasks[@pid].context = context.value
     :set_turn(turn) => machine.scheduler.turn = turn
   }
+}
+
+fn mispredicted() -> never {
+  panic("the planner's descriptor table is the same as the kernel's")
 }
 
 pub fn path_of(image: Image, file: Size?) -> Str {
