@@ -16,3 +16,21 @@
 5. A job prints the same results, however often and whenever it's frozen.
 6. Whatever is shared is stored once.
 7. A damaged image is refused, and a failed save never costs me my previous image.
+
+## Other rules that a user would notice
+- Opening a file to write creates it if it's missing, and never empties it. Files only grow, up to
+  2^48 bytes, and `map` extends one to cover the mapping. They can't be removed, nor pages unmapped.
+- A pipe holds 64 KiB. A write waits until all of it fits, and a write with no reader is refused.
+- The console is named `/dev/console`. Reading it gives the end of the file.
+- A child doesn't inherit timers. `await` gives 0 at once for a timer that will never expire, and
+  the count of expirations stops at 2^63 - 1.
+- `wait` reaps the exited child with the lowest id. An exit status is the low eight bits of its value.
+- Process ids are never reused. Init (1) adopts and reaps orphans, but the first process stays a
+  zombie, because its status is the job's. A job ends when its last process does.
+- A process that's killed, for a refused call or a bad division, address or jump, exits with 255,
+  and the reason is printed on the console.
+- When every process is waiting and some wait for timers, the clock skips ahead, and the skipped
+  ticks count toward `--freeze-after`.
+- Restoring doesn't use up an image, and a job that ends or fails leaves its folder's old one alone.
+- A save that's interrupted may leave an image with no `steps.txt`, but never with another image's.
+  `show` prints the steps again.
