@@ -1,4 +1,7 @@
-import ./helpers { image_after }
+import ./helpers { advance, image_after, start }
+import ./random_jobs { random_job }
+import ./restorer
+import ./snapshots { User, snapshot }
 import ./timers { Setting }
 
 fn Image.task(self, at: Int) -> SavedTask { @processes[at].task else panic("it's a zombie") }
@@ -47,4 +50,22 @@ test "equal pages are stored once, whoever has them, and zeros not at all" {
 test "a zombie is only an identity" {
   image = image_after(500, `fork r0; jne r0, 0, spin; exit 4; spin: jump spin`)
   expect image.processes[1].identity.exit_status == 4 and image.processes[1].task is none
+}
+
+test "a random job's pages, open files and pipes are each stored once" (seed: u32, ticks: u8) {
+  var job = start(random_job(seed))
+  _ = advance(edit job, 3 * Int(ticks))
+  state = snapshot(job.machine)
+  var contents = Set<List<u8>>(), open_files = Set<User>(), pipes = Set<User>()
+  for (_, _, file_pages) in state.disk { contents.extend(file_pages.values()) }
+  for _, task in state.tasks { contents.extend(task.pages.values()) }
+  for _, descriptor in state.descriptors {
+    open_files.add(descriptor.open_file)
+    if descriptor.reached is :pipe(pipe, _) { pipes.add(pipe) }
+  }
+
+  image = freeze(job)
+  expect image.pages.size == contents.size
+  expect image.open_files.size == open_files.size and image.pipes.size == pipes.size
+  expect restorer.restore(image).machine.memory.in_use() == contents.size
 }

@@ -8,6 +8,7 @@ import ./images
 import ./jobs { Job, Outcome }
 import ./random_jobs { random_job }
 import ./restorer
+import ./snapshots { snapshot }
 
 fn move_to_new_machine(job: Job) -> Job {
   restorer.restore(images.decode(images.encode(freezer.freeze(job))))
@@ -22,6 +23,9 @@ fn expect_same_runs(source: Str, next_stretch: fn() -> Int) {
     expect advance(edit moved, ticks) == (printed, outcome)
     if outcome != :time_up { return }
     moved = move_to_new_machine(moved)
+
+    // This also finds a loss that the job would never have looked at.
+    expect snapshot(moved.machine) == snapshot(steady.machine)
   }
 }
 
