@@ -32,5 +32,6 @@
 - When every process is waiting and some wait for timers, the clock skips ahead, and the skipped
   ticks count toward `--freeze-after`.
 - Restoring doesn't use up an image, and a job that ends or fails leaves its folder's old one alone.
+- An image that wouldn't read back isn't saved. The command exits with 3, and the old one stays.
 - A save that's interrupted may leave an image with no `steps.txt`, but never with another image's.
   `show` prints the steps again.

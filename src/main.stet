@@ -11,6 +11,15 @@ import ./reports
 import ./restorer
 import ./timers { Time }
 
+// The only image that's saved is the job's own, and its file reads back as exactly that image.
+claim before save(_, image_file, _) {
+  last freezer.freeze returned image
+    and images.decode(image_file) succeeds
+    and images.decode(image_file) == image
+}
+
+claim never uses files except [files.read, io.make_folders, save]
+
 // Freezes a family of simulated processes into an image, and rebuilds it by system calls.
 type Command =
   | run(job: cli.File, Checkpoint)  // start a job from its source
@@ -96,13 +105,25 @@ fn run(take job: Job, checkpoint: Checkpoint) {
   if not run_until(edit job, job.machine.now + ticks) { fail Failure.nothing_to_freeze }
 
   image = freezer.freeze(job)
+  if not image.is_consistent() {
+    fail Failure.write_failed("nothing was saved, because the image's parts don't fit together")
+  }
+
   file = images.encode(image)
+  proof images.reads_back(image)
   save(folder.path(), file, steps_of(image)) catch error { fail Failure.write_failed("{error}") }
   io.print_error("ptc: froze {reports.summary(image)} into {file.size.with_commas()} bytes")
 }
 
 // Each file is replaced whole. The old steps go first, so they're never beside the new image.
 fn save(folder: Path, image_file: [u8], listing: Str) {
+  claim before io.save(path, contents, _) {
+    (path == image_path(folder) and contents == image_file) or path == steps_path(folder)
+  }
+
+  claim before io.remove(path, _) { path == steps_path(folder) }
+  claim never uses files except [io.lock, io.remove, io.save]
+
   _lock = io.lock("{folder}/")
   io.remove(steps_path(folder))
   io.save(image_path(folder), image_file)

@@ -3,6 +3,7 @@ import server/scenarios {
   CommandResult, check_all_or_nothing, check_concurrent, read_file, read_file_bytes, run_command,
   write_file,
 }
+import ./helpers { image_after }
 
 const curves_job: [u8] = embed "../examples/curves.job"
 
@@ -125,6 +126,25 @@ test "whatever fails during a save, the old image or the new one is left" with s
   with_tool(() => {
     expect run_command("run short.job --freeze-after 2 --save ck").exit_code == 0
     check_all_or_nothing("run short.job --freeze-after 50 --save ck", reads: ["show ck"])
+  })
+}
+
+test "an image that wouldn't read back doesn't replace the old one" with scenarios {
+  with_tool(() => {
+    // This job has used up every id that an image allows, and is about to fork.
+    var image = image_after(0, short_job)
+    image.next_pid = 1 << 62
+    file = images.encode(image)
+    write_file("ck/checkpoint.img", file)
+    write_file("ck/steps.txt", "old steps")
+
+    expect run_command("restore ck --freeze-after 50 --save ck") == CommandResult {
+      exit_code: 3,
+      stderr: "ptc: nothing was saved, because the image's parts don't fit together\n",
+    }
+
+    expect read_file_bytes("ck/checkpoint.img") == file and read_file("ck/steps.txt") == "old steps"
+    expect run_command("restore ck") == CommandResult {}
   })
 }
 
