@@ -4,28 +4,25 @@
 // own numbering or clock is kept. So two machines whose jobs are in the same state give equal
 // images, which is how a restoration is checked.
 import ./descriptors { Entry }
-import ./files { Files, OpenFile }
+import ./fidelity { are_stored_once, covers, holds_disk, holds_memory, holds_pages, is_true_run }
+import ./files { DiskFile, Files, OpenFile }
 import ./images { Image, Run, SavedFile, SavedProcess, SavedTask }
 import ./jobs { Job }
-import ./kernel { Task }
-import ./packing
+import ./kernel { Kernel, Task }
+import ./packing { packed_form }
 import ./pages { Frame, Frames, PageTable }
 import ./timers { Time }
 
 pub fn freeze(job: Job) -> Image {
   claim result.processes.map(process => process.identity) == job.machine.family.identities()
+  claim holds_disk(result.pages, result.disk, job.machine.memory, job.machine.files.disk)
+  claim holds_memory(result.pages, result.processes, job.machine.memory, job.machine.tasks)
+  claim are_stored_once(result.pages)
 
   machine = job.machine
   var store = PageStore.new(machine.memory), open_files = Numbering {}
-  disk = machine.files.disk.map(file => {
-    SavedFile { path: file.path, size: file.size, runs: store.add(machine.memory, file.pages) }
-  })
-
-  processes = machine.family.identities().map(identity => {
-    task = machine.tasks.get(identity.pid) else return SavedProcess { identity, task: none }
-    runs = store.add(machine.memory, task.space.private)
-    SavedProcess { identity, task: save_task(task, runs, edit open_files, machine.now) }
-  })
+  disk = save_disk(machine.memory, machine.files.disk, edit store)
+  processes = save_processes(machine, edit store, edit open_files)
 
   (saved_files, pipes) = save_open_files(machine.files, open_files.ids)
   Image {
@@ -38,6 +35,54 @@ pub fn freeze(job: Job) -> Image {
     next_pid: machine.family.next_pid,
     turn: machine.scheduler.turn,
   }
+}
+
+fn save_disk(memory: Frames, disk: [DiskFile], edit store: PageStore) -> List<SavedFile> {
+  proved require store.is_for(memory)
+  claim store.is_for(memory)
+  claim holds_disk(store.pages(), result, memory, disk)
+
+  var saved = List<SavedFile>()
+  saved.reserve(disk.size)
+  for done, file in disk {
+    invariant store.is_for(memory)
+    invariant holds_disk(store.pages(), saved, memory, disk[..done])
+
+    runs = store.add(memory, file.pages)
+    saved.push(SavedFile { path: file.path, size: file.size, runs })
+  }
+
+  saved
+}
+
+fn save_processes(
+  machine: Kernel,
+  edit store: PageStore,
+  edit open_files: Numbering,
+) -> List<SavedProcess> {
+  proved require store.is_for(machine.memory)
+  claim (old store).pages().is_prefix_of(store.pages())
+  claim result.map(process => process.identity) == machine.family.identities()
+  claim holds_memory(store.pages(), result, machine.memory, machine.tasks)
+
+  identities = machine.family.identities()
+  var saved = List<SavedProcess>()
+  saved.reserve(identities.size)
+  for done, identity in identities {
+    invariant store.is_for(machine.memory) and (old store).pages().is_prefix_of(store.pages())
+    invariant saved.map(process => process.identity) == identities[..done]
+    invariant holds_memory(store.pages(), saved, machine.memory, machine.tasks)
+
+    task = machine.tasks.get(identity.pid) else {
+      saved.push(SavedProcess { identity, task: none })
+      continue
+    }
+
+    runs = store.add(machine.memory, task.space.private)
+    saved.push(SavedProcess { identity, task: save_task(task, runs, edit open_files, machine.now) })
+  }
+
+  saved
 }
 
 // Returns the open files, and the unread bytes of the pipes that they refer to.
@@ -76,6 +121,7 @@ fn save_open_files(files: Files, ids: [Int]) -> (List<OpenFile>, List<List<u8>>)
 }
 
 fn save_task(task: Task, take runs: List<Run>, edit open_files: Numbering, now: Time) -> SavedTask {
+  claim result.runs == old runs and result.mappings == task.space.mappings
   claim result.timers.size == task.timers.size
   claim every id, timer in task.timers { result.timers.has((id, timer.setting(now))) }
 
@@ -126,12 +172,31 @@ fn Numbering.number(edit self, id: Int) -> Size {
 type FrameState = unseen | zeros | stored(Size)
 
 type PageStore { packed: Map<List<u8>, ()> = Map(), frames: List<FrameState> }
+  claim every page, _ in @packed { not page.is_empty() }
+
+spec fn PageStore.pages(self) -> [List<u8>] { @packed.entry_list().map(entry => entry.key) }
+
+// What's remembered of each frame is true of this memory.
+spec fn PageStore.is_for(self, memory: Frames) -> Bool {
+  every frame: Frame {
+    match @frames.get(frame) else FrameState.unseen {
+      :unseen => true
+      :zeros => packed_form(memory.contents(frame)).is_empty()
+      :stored(at) => at < @pages().size and @pages()[at] == packed_form(memory.contents(frame))
+    }
+  }
+}
 
 fn PageStore.new(memory: Frames) -> PageStore {
+  claim result.is_for(memory)
+
   PageStore { frames: List.filled(memory.end(), FrameState.unseen) }
 }
 
 fn PageStore.into_pages(take self) -> List<List<u8>> {
+  claim result == (old self).pages()
+  claim are_stored_once(result)
+
   var all = List<List<u8>>()
   for (page, _) in take (take @packed).into_list() { all.push(page) }
   all
@@ -139,6 +204,14 @@ fn PageStore.into_pages(take self) -> List<List<u8>> {
 
 // Returns the position of the frame's contents, or none if they're all zeros.
 fn PageStore.position(edit self, memory: Frames, frame: Frame) -> Size? {
+  proved require @is_for(memory)
+  claim @is_for(memory) and (old self).pages().is_prefix_of(@pages())
+  claim if result is some(at) {
+    at < @pages().size and @pages()[at] == packed_form(memory.contents(frame))
+  } else {
+    packed_form(memory.contents(frame)).is_empty()
+  }
+
   if @frames[frame] == :unseen {
     page = packing.pack(memory.page(frame))
     @frames[frame] = if page.is_empty() {
@@ -152,20 +225,37 @@ fn PageStore.position(edit self, memory: Frames, frame: Frame) -> Size? {
 }
 
 fn PageStore.add(edit self, memory: Frames, page_table: PageTable) -> List<Run> {
+  proved require @is_for(memory)
+  claim @is_for(memory) and (old self).pages().is_prefix_of(@pages())
+  claim holds_pages(@pages(), result, memory, page_table)
+
   var entries = page_table.frames.map((page, frame) => (page, frame)), runs = List<Run>()
   entries.sort_by_int(entry => entry.0)
-  for (page, frame) in entries {
-    stored = @position(memory, frame) else continue
-    if edit runs.last() is some(run) and run.first_page + run.page_count == page {
-      if run.page_count == 1 { run.repeats = stored == run.first_stored }
-      if run.stored(run.page_count) == stored {
-        run.page_count += 1
-        continue
-      }
+  prove every entry in entries { page_table.frames.get(entry.0) == entry.1 }
+  prove every page, frame in page_table.frames { entries.has((page, frame)) }
+  for done, (page, frame) in entries {
+    invariant @is_for(memory) and (old self).pages().is_prefix_of(@pages())
+    invariant every run in runs { is_true_run(@pages(), run, memory, page_table) }
+    invariant every entry in entries[..done] {
+      packed_form(memory.contents(entry.1)).is_empty() or any run in runs { covers(run, entry.0) }
     }
 
-    runs.push(Run { first_page: page, page_count: 1, first_stored: stored })
+    stored = @position(memory, frame) else continue
+    add_page(edit runs, page, stored)
   }
 
   runs
+}
+
+// Lengthens the last run if the page follows on from it, and otherwise starts a new one.
+inline fn add_page(edit runs: List<Run>, page: Int, stored: Size) {
+  if edit runs.last() is some(run) and run.first_page + run.page_count == page {
+    if run.page_count == 1 { run.repeats = stored == run.first_stored }
+    if run.stored(run.page_count) == stored {
+      run.page_count += 1
+      return
+    }
+  }
+
+  runs.push(Run { first_page: page, page_count: 1, first_stored: stored })
 }

@@ -27,6 +27,18 @@ pub inline fn Frames.page(self, frame: Frame) -> edit [u8] {
   @bytes[Int(frame) * page_size..Int(frame) * page_size + page_size]
 }
 
+// What `page` gives, for claims. A frame that doesn't exist counts as zeros.
+pub spec fn Frames.contents(self, frame: Frame) -> [u8] {
+  claim result.size == page_size
+
+  start = Int(frame) * page_size
+  if start + page_size <= @bytes.size {
+    @bytes[start..start + page_size]
+  } else {
+    repeated_byte(0, page_size)
+  }
+}
+
 // Returns a frame with unspecified contents, and one reference, which the caller has to release.
 pub fn Frames.allocate(edit self) -> Frame {
   if @unused.pop() is some(frame) {
