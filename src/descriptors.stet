@@ -13,11 +13,21 @@ pub type Table {
   searched: Descriptor = 0,  // The search for a free descriptor has passed all those below this.
   gaps: SortedSet<Int> = SortedSet.new(),  // the ones among them that are free now
 }
+  claim @files.is_valid()
 
 pub fn Table.new() -> Table { Table {} }
 
-// In order of descriptor.
+pub spec fn are_in_order(entries: [Entry]) -> Bool {
+  every at in 1..entries.size { entries[at - 1].descriptor < entries[at].descriptor }
+}
+
 pub fn Table.entries(self) -> List<Entry> {
+  claim are_in_order(result)
+  claim every entry in result { @file(entry.descriptor) == entry.file }
+  claim every descriptor: Int {
+    @file(descriptor) is none or any entry in result { entry.descriptor == descriptor }
+  }
+
   @files.iter().map((descriptor, file) => Entry { descriptor, file })
 }
 

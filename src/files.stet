@@ -51,6 +51,11 @@ pub fn Files.open_file(self, id: Int) -> OpenFile { @slots[id].file }
 
 pub fn Files.unread(self, pipe: Int) -> [u8] { @pipes[pipe].buffer.unread() }
 
+// What those two give, for claims.
+pub spec fn Files.find_open_file(self, id: Int) -> OpenFile? { @slots.get(id)?.file }
+
+pub spec fn Files.find_unread(self, pipe: Int) -> [u8]? { (try @pipes.get(pipe)).buffer.unread() }
+
 fn Files.new_id(edit self) -> Size {
   @next_id += 1
   @next_id - 1

@@ -4,7 +4,11 @@
 // own numbering or clock is kept. So two machines whose jobs are in the same state give equal
 // images, which is how a restoration is checked.
 import ./descriptors { Entry }
-import ./fidelity { are_stored_once, covers, holds_disk, holds_memory, holds_pages, is_true_run }
+import ./fidelity {
+  Legend, are_stored_once, covers, has_no_repeats, holds_descriptors, holds_disk, holds_job,
+  holds_memory, holds_open_files, holds_pages, holds_pipes, holds_sharing, holds_table, holds_tasks,
+  holds_timers, is_true_run,
+}
 import ./files { DiskFile, Files, OpenFile }
 import ./images { Image, Run, SavedFile, SavedProcess, SavedTask }
 import ./jobs { Job }
@@ -15,8 +19,7 @@ import ./timers { Time }
 
 pub fn freeze(job: Job) -> Image {
   claim result.processes.map(process => process.identity) == job.machine.family.identities()
-  claim holds_disk(result.pages, result.disk, job.machine.memory, job.machine.files.disk)
-  claim holds_memory(result.pages, result.processes, job.machine.memory, job.machine.tasks)
+  claim holds_job(result, job)
   claim are_stored_once(result.pages)
 
   machine = job.machine
@@ -24,17 +27,22 @@ pub fn freeze(job: Job) -> Image {
   disk = save_disk(machine.memory, machine.files.disk, edit store)
   processes = save_processes(machine, edit store, edit open_files)
 
-  (saved_files, pipes) = save_open_files(machine.files, open_files.ids)
-  Image {
+  var pipes = Numbering {}
+  saved_files = save_open_files(machine.files, open_files.ids, edit pipes)
+  image = Image {
     program: job.program,
     pages: store.into_pages(),
     disk,
-    pipes,
+    pipes: pipes.ids.map(pipe => copy machine.files.unread(pipe)),
     open_files: saved_files,
     processes,
     next_pid: machine.family.next_pid,
     turn: machine.scheduler.turn,
   }
+
+  spec legend = Legend { file_ids: open_files.ids, pipe_ids: pipes.ids }
+  prove holds_sharing(image, machine.tasks, machine.files, legend)
+  image
 }
 
 fn save_disk(memory: Frames, disk: [DiskFile], edit store: PageStore) -> List<SavedFile> {
@@ -64,6 +72,8 @@ fn save_processes(
   claim (old store).pages().is_prefix_of(store.pages())
   claim result.map(process => process.identity) == machine.family.identities()
   claim holds_memory(store.pages(), result, machine.memory, machine.tasks)
+  claim holds_tasks(result, machine.tasks, machine.now)
+  claim holds_descriptors(result, machine.tasks, open_files.ids)
 
   identities = machine.family.identities()
   var saved = List<SavedProcess>()
@@ -72,6 +82,8 @@ fn save_processes(
     invariant store.is_for(machine.memory) and (old store).pages().is_prefix_of(store.pages())
     invariant saved.map(process => process.identity) == identities[..done]
     invariant holds_memory(store.pages(), saved, machine.memory, machine.tasks)
+    invariant holds_tasks(saved, machine.tasks, machine.now)
+    invariant holds_descriptors(saved, machine.tasks, open_files.ids)
 
     task = machine.tasks.get(identity.pid) else {
       saved.push(SavedProcess { identity, task: none })
@@ -85,45 +97,26 @@ fn save_processes(
   saved
 }
 
-// Returns the open files, and the unread bytes of the pipes that they refer to.
-fn save_open_files(files: Files, ids: [Int]) -> (List<OpenFile>, List<List<u8>>) {
-  // Each keeps its position and mode, and each end of a pipe leads to exactly its unread bytes.
-  claim result.0.size == ids.size
-  claim every at, id in ids {
-    if files.open_file(id).target is :pipe(pipe) {
-      result.0[at].mode == files.open_file(id).mode
-        and result.0[at].target is :pipe(number)
-        and number < result.1.size
-        and result.1[number] == files.unread(pipe)
-    } else {
-      result.0[at] == files.open_file(id)
-    }
-  }
+fn save_open_files(files: Files, ids: [Int], edit pipes: Numbering) -> List<OpenFile> {
+  claim holds_open_files(result, files, ids, pipes.ids)
 
-  var saved = List<OpenFile>(), pipes = Numbering {}
+  var saved = List<OpenFile>()
   for done, id in ids {
-    invariant every at in 0..done {
-      if files.open_file(ids[at]).target is :pipe(pipe) {
-        saved[at].mode == files.open_file(ids[at]).mode
-          and saved[at].target is :pipe(number)
-          and pipes.ids.get(number) == pipe
-      } else {
-        saved[at] == files.open_file(ids[at])
-      }
-    }
+    invariant holds_open_files(saved, files, ids[..done], pipes.ids)
 
     var file = files.open_file(id)
     if file.target is :pipe(pipe) { file.target = :pipe(pipes.number(pipe)) }
     saved.push(file)
   }
 
-  (saved, pipes.ids.map(pipe => copy files.unread(pipe)))
+  saved
 }
 
 fn save_task(task: Task, take runs: List<Run>, edit open_files: Numbering, now: Time) -> SavedTask {
   claim result.runs == old runs and result.mappings == task.space.mappings
-  claim result.timers.size == task.timers.size
-  claim every id, timer in task.timers { result.timers.has((id, timer.setting(now))) }
+  claim result.context == task.context and holds_timers(result.timers, task.timers, now)
+  claim holds_table(result.descriptors, task.descriptors, open_files.ids)
+  claim open_files.ids.starts_with((old open_files).ids)
 
   SavedTask {
     context: task.context,

@@ -30,6 +30,11 @@ pub fn Timer.setting(self, now: Time) -> Setting {
   @initial.after(now - @started)
 }
 
+// What `setting` gives, for claims.
+pub spec fn Timer.setting_at(self, now: Time) -> Setting? {
+  if now >= @started { @setting(now) } else { none }
+}
+
 // Returns the number of expirations since the last call.
 pub fn Timer.collect(edit self, now: Time) -> Int {
   claim result == (old self).setting(now).expirations
