@@ -1,5 +1,6 @@
 // Rebuilds a job on a new machine, from its image.
 import ./family { Pid }
+import ./fidelity
 import ./freezer
 import ./images { Image }
 import ./jobs { Job }
@@ -37,6 +38,7 @@ pub fn restore(image: Image) -> Job fails RestoreError {
 
   claim before Kernel.resume(_) { last freezer.freeze returned rebuilt and rebuilt == image }
   claim if succeeds { Kernel.resume called }
+  claim if succeeds { fidelity.holds_job(image, result) }
 
   var job = Job { program: image.program, machine: rebuild(image) }
   if freezer.freeze(job) != image { fail RestoreError.differs }
