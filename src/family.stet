@@ -44,13 +44,76 @@ pub fn Family.new() -> Family {
 
 pub fn Family.identity(self, pid: Pid) -> Identity { @members[pid].identity }
 
+pub spec fn Family.is_alive(self, pid: Pid) -> Bool {
+  @members.get(pid) is some(member) and member.identity.exit_status is none
+}
+
+// Every id has been issued, and every parent is alive and older than its child.
+pub spec fn Family.is_sound(self) -> Bool {
+  @is_alive(init_pid) and @members.has(first_pid) and every pid, member in @members {
+    own = member.identity
+    own.pid == pid
+      and own.has_ids_below(@next_pid)
+      and (pid == init_pid or (own.parent < pid and @is_alive(own.parent)))
+  }
+}
+
+pub spec fn Identity.has_ids_below(self, next_pid: Pid) -> Bool {
+  0 < @pid < next_pid and 0 < @group < next_pid and 0 < @session < next_pid
+}
+
+// The same, of a list in order of id that leaves out init.
+pub spec fn is_ordered(identities: [Identity], next_pid: Pid) -> Bool {
+  identities.first()?.pid == first_pid and every at, own in identities {
+    own.has_ids_below(next_pid)
+      and (at == 0 or identities[at - 1].pid < own.pid)
+      and (own.parent == init_pid or any earlier in 0..at {
+        identities[earlier].pid == own.parent and identities[earlier].exit_status is none
+      })
+  }
+}
+
 // Returns every process but init, in order of id.
 pub fn Family.identities(self) -> List<Identity> {
   claim every pid, member in @members { pid == init_pid or result.has(member.identity) }
+  claim if @is_sound() { is_ordered(result, @next_pid) }
+  claim if @is_sound() {
+    every own in result { @is_alive(own.pid) == (own.exit_status is none) }
+  }
 
   var all =
     @members.filter_map((pid, member) => if pid != init_pid { member.identity } else { none })
+  prove if @is_sound() {
+    every own in all {
+      own.pid != init_pid and @members.get(own.pid)?.identity == own
+    }
+  }
+
+  prove if @is_sound() {
+    every j in 0..all.size {
+      every i in 0..j { all[i].pid != all[j].pid }
+    }
+  }
+
   all.sort_by_int(identity => identity.pid)
+  prove if @is_sound() {
+    every own in all {
+      own.pid != init_pid and @members.get(own.pid)?.identity == own
+    }
+  }
+
+  prove if @is_sound() {
+    every j in 0..all.size {
+      every i in 0..j { all[i].pid < all[j].pid }
+    }
+  }
+
+  prove if @is_sound() {
+    every own in all {
+      own.parent == init_pid or all.has(@members[own.parent].identity)
+    }
+  }
+
   all
 }
 

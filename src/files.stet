@@ -47,6 +47,19 @@ pub type Files {
 
 pub fn Files.new() -> Files { Files {} }
 
+// No file has pages past its end, each open file's target exists, and a pipe has one of each end.
+pub spec fn Files.is_sound(self) -> Bool {
+  (every file in @disk { file.pages.is_below(file.size.ceil_div(pages.page_size)) })
+    and (every _, number in @paths { number < @disk.size })
+    and every id, slot in @slots {
+      match slot.file.target {
+        :console => true
+        :disk(number) => number < @disk.size
+        :pipe(pipe) => id == pipe + if slot.file.mode.can_read { 1 } else { 2 }
+      }
+    }
+}
+
 pub fn Files.open_file(self, id: Int) -> OpenFile { @slots[id].file }
 
 pub fn Files.unread(self, pipe: Int) -> [u8] { @pipes[pipe].buffer.unread() }

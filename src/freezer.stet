@@ -15,12 +15,16 @@ import ./jobs { Job }
 import ./kernel { Kernel, Task }
 import ./packing { packed_form }
 import ./pages { Frame, Frames, PageTable }
+import ./soundness
 import ./timers { Time }
 
 pub fn freeze(job: Job) -> Image {
   claim result.processes.map(process => process.identity) == job.machine.family.identities()
   claim holds_job(result, job)
   claim are_stored_once(result.pages)
+  claim if soundness.is_sound(job) and result.next_pid <= images.max_next_pid {
+    result.is_consistent()
+  }
 
   machine = job.machine
   var store = PageStore.new(machine.memory), open_files = Numbering {}
@@ -42,6 +46,10 @@ pub fn freeze(job: Job) -> Image {
 
   spec legend = Legend { file_ids: open_files.ids, pipe_ids: pipes.ids }
   prove holds_sharing(image, machine.tasks, machine.files, legend)
+  proof if soundness.is_sound(job) and image.next_pid <= images.max_next_pid {
+    soundness.image_is_consistent(image, job)
+  }
+
   image
 }
 

@@ -53,7 +53,7 @@ const magic: [u8; 4] = ['P', 'T', 'C', '1']
 const header_size = 8
 
 // No job can fork this often, and it leaves room for the ids of helpers.
-const max_next_pid = 1 << 62
+pub const max_next_pid = 1 << 62
 
 pub table Damage | message: Str {
   not_an_image   | "it isn't an image"
@@ -106,10 +106,18 @@ pub fn Image.is_consistent(self) -> Bool {
 }
 
 // A parent is always older than its child, so it has a lower id.
-fn Image.has_ordered_family(self) -> Bool {
+pub fn Image.has_ordered_family(self) -> Bool {
+  spec identities = @processes.map(process => process.identity)
+  claim if family.is_ordered(identities, @next_pid) and @next_pid <= max_next_pid { result }
+
   if @processes.first()?.identity.pid != first_pid or @next_pid > max_next_pid { return false }
   var live = Set.of([init_pid]), previous = init_pid
-  for process in @processes {
+  for done, process in @processes {
+    invariant previous == if done == 0 { init_pid } else { identities[done - 1].pid }
+    invariant live.has(init_pid) and every at in 0..done {
+      identities[at].exit_status is not none or live.has(identities[at].pid)
+    }
+
     identity = process.identity
     ids_were_issued = [identity.pid, identity.group, identity.session].all(id => 0 < id < @next_pid)
     if not ids_were_issued or identity.pid <= previous or not live.has(identity.parent) {
@@ -123,9 +131,30 @@ fn Image.has_ordered_family(self) -> Bool {
   true
 }
 
-fn Image.has_valid_open_files(self) -> Bool {
+pub spec fn Image.has_real_targets(self) -> Bool {
+  every at, file in @open_files {
+    match file.target {
+      :console => true
+      :disk(number) => number < @disk.size
+      :pipe(number) => number < @pipes.size and every earlier in 0..at {
+        @open_files[earlier].target != file.target
+          or @open_files[earlier].mode.can_read != file.mode.can_read
+      }
+    }
+  }
+}
+
+pub fn Image.has_valid_open_files(self) -> Bool {
+  claim if @has_real_targets() { result }
+
   var pipe_ends = Set<(Int, Bool)>()
-  for file in @open_files {
+  for done, file in @open_files {
+    invariant every end in pipe_ends {
+      any at in 0..done {
+        @open_files[at].target is :pipe(pipe) and end == (pipe, @open_files[at].mode.can_read)
+      }
+    }
+
     is_valid = match file.target {
       :console => true
       :disk(number) => number < @disk.size
@@ -138,13 +167,13 @@ fn Image.has_valid_open_files(self) -> Bool {
   true
 }
 
-fn Image.holds_run(self, run: Run, page_limit: Int) -> Bool {
+pub fn Image.holds_run(self, run: Run, page_limit: Int) -> Bool {
   run.page_count > 0
     and run.first_page + run.page_count <= page_limit
     and run.stored(run.page_count - 1) < @pages.size
 }
 
-fn Image.holds_process(self, process: SavedProcess) -> Bool {
+pub fn Image.holds_process(self, process: SavedProcess) -> Bool {
   task = process.task else return process.identity.exit_status is not none
   var previous = -1
   for entry in task.descriptors {

@@ -70,6 +70,10 @@ pub type PageTable { pub readonly frames: Map<Int, Frame> = Map() }
 
 pub fn PageTable.new() -> PageTable { PageTable {} }
 
+pub spec fn PageTable.is_below(self, end_page: Int) -> Bool {
+  every page, _ in @frames { page < end_page }
+}
+
 pub inline fn PageTable.frame(self, page: Int) -> Frame { @frames.get(page) else zero_frame }
 
 // Returns the page's frame, once it belongs to this table alone.
