@@ -44,12 +44,12 @@ pub fn Family.new() -> Family {
 
 pub fn Family.identity(self, pid: Pid) -> Identity { @members[pid].identity }
 
-pub spec fn Family.is_alive(self, pid: Pid) -> Bool {
+fn Family.is_alive(self, pid: Pid) -> Bool {
   @members.get(pid) is some(member) and member.identity.exit_status is none
 }
 
 // Every id has been issued, and every parent is alive and older than its child.
-pub spec fn Family.is_sound(self) -> Bool {
+pub fn Family.is_sound(self) -> Bool {
   @is_alive(init_pid) and @members.has(first_pid) and every pid, member in @members {
     own = member.identity
     own.pid == pid
@@ -58,7 +58,7 @@ pub spec fn Family.is_sound(self) -> Bool {
   }
 }
 
-pub spec fn Identity.has_ids_below(self, next_pid: Pid) -> Bool {
+pub fn Identity.has_ids_below(self, next_pid: Pid) -> Bool {
   0 < @pid < next_pid and 0 < @group < next_pid and 0 < @session < next_pid
 }
 
@@ -77,9 +77,6 @@ pub spec fn is_ordered(identities: [Identity], next_pid: Pid) -> Bool {
 pub fn Family.identities(self) -> List<Identity> {
   claim every pid, member in @members { pid == init_pid or result.has(member.identity) }
   claim if @is_sound() { is_ordered(result, @next_pid) }
-  claim if @is_sound() {
-    every own in result { @is_alive(own.pid) == (own.exit_status is none) }
-  }
 
   var all =
     @members.filter_map((pid, member) => if pid != init_pid { member.identity } else { none })

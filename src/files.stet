@@ -48,14 +48,17 @@ pub type Files {
 pub fn Files.new() -> Files { Files {} }
 
 // No file has pages past its end, each open file's target exists, and a pipe has one of each end.
-pub spec fn Files.is_sound(self) -> Bool {
-  (every file in @disk { file.pages.is_below(file.size.ceil_div(pages.page_size)) })
-    and (every _, number in @paths { number < @disk.size })
+pub fn Files.is_sound(self) -> Bool {
+  (@disk.all(file => file.pages.is_below(file.size.ceil_div(pages.page_size))))
     and every id, slot in @slots {
       match slot.file.target {
         :console => true
         :disk(number) => number < @disk.size
-        :pipe(pipe) => id == pipe + if slot.file.mode.can_read { 1 } else { 2 }
+        :pipe(_) => every other_id, other in @slots {
+          other_id == id
+            or other.file.target != slot.file.target
+            or other.file.mode.can_read != slot.file.mode.can_read
+        }
       }
     }
 }

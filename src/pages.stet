@@ -70,7 +70,7 @@ pub type PageTable { pub readonly frames: Map<Int, Frame> = Map() }
 
 pub fn PageTable.new() -> PageTable { PageTable {} }
 
-pub spec fn PageTable.is_below(self, end_page: Int) -> Bool {
+pub fn PageTable.is_below(self, end_page: Int) -> Bool {
   every page, _ in @frames { page < end_page }
 }
 

@@ -1,5 +1,4 @@
 // What's true of a machine whenever its job is running, and why its image is then consistent.
-import ./family { Pid, init_pid }
 import ./fidelity { Legend, holds_job, holds_pages, holds_sharing, holds_table }
 import ./images { Image, Run, SavedProcess }
 import ./jobs { Job }
@@ -7,12 +6,13 @@ import ./kernel { Task }
 import ./pages { Frames, PageTable }
 import ./spaces
 
-pub spec fn is_sound(job: Job) -> Bool {
+pub fn is_sound(job: Job) -> Bool {
   machine = job.machine
   job.program.is_well_formed()
     and machine.family.is_sound()
     and machine.files.is_sound()
-    and (every pid: Pid { machine.tasks.has(pid) == machine.family.is_alive(pid) })
+    and (machine.family.identities()
+      .all(own => machine.tasks.has(own.pid) == (own.exit_status is none)))
     and every _, task in machine.tasks {
       0 <= task.context.next_instruction <= job.program.code.size
         and task.space.is_sound(machine.files.disk)

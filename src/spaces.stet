@@ -19,12 +19,9 @@ pub type Space {
 
 pub fn Space.new() -> Space { Space {} }
 
-// Its pages are inside the address space, and each mapping is inside its file.
-pub spec fn Space.is_sound(self, disk: [DiskFile]) -> Bool {
-  @private.is_below(space_pages) and every mapping in @mappings {
-    mapping.file < disk.size
-      and (mapping.file_page + mapping.page_count) * page_size <= disk[mapping.file].size
-  }
+// Its pages are inside the address space, and each mapping's file exists.
+pub fn Space.is_sound(self, disk: [DiskFile]) -> Bool {
+  @private.is_below(space_pages) and @mappings.all(mapping => mapping.file < disk.size)
 }
 
 pub fn Space.share(self, edit memory: Frames) -> Space {

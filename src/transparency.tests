@@ -9,6 +9,7 @@ import ./jobs { Job, Outcome }
 import ./random_jobs { random_job }
 import ./restorer
 import ./snapshots { snapshot }
+import ./soundness { is_sound }
 
 fn move_to_new_machine(job: Job) -> Job {
   restorer.restore(images.decode(images.encode(freezer.freeze(job))))
@@ -26,6 +27,9 @@ fn expect_same_runs(source: Str, next_stretch: fn() -> Int) {
 
     // This also finds a loss that the job would never have looked at.
     expect snapshot(moved.machine) == snapshot(steady.machine)
+
+    // The proof that an image is consistent starts from this.
+    expect is_sound(steady) and is_sound(moved)
   }
 }
 
