@@ -122,6 +122,12 @@ fn save(folder: Path, image_file: [u8], listing: Str) {
   }
 
   claim before io.remove(path, _) { path == steps_path(folder) }
+  claim before io.save(path, _, _) {
+    io.remove returned _
+      and (path == image_path(folder)
+        or any io.save(earlier, _, _) returned _ { earlier == image_path(folder) })
+  }
+
   claim never uses files except [io.lock, io.remove, io.save]
 
   _lock = io.lock("{folder}/")

@@ -109,6 +109,45 @@ test "a damaged or missing image is refused" with scenarios {
   })
 }
 
+test "an image that reads back but can't be rebuilt is refused, and nothing runs" with scenarios {
+  with_tool(() => {
+    var image = image_after(2, `store 0, 1; fork r0; print 1, "ran"`)
+    reason = match each(0..4) {
+      0 => {
+        image.processes[1].identity.session = 2
+        "process 3 can't have got into its session"
+      }
+      1 => {
+        image.pages[0].push(0)
+        "page 0 is malformed"
+      }
+      2 => {
+        image.processes[1].identity.session = 3
+        "step 13 was refused: that id is in use"
+      }
+      else => {
+        image.pages.push(image.pages[0])
+        "the rebuilt job differs from it"
+      }
+    }
+
+    write_file("ck/checkpoint.img", images.encode(image))
+    expect run_command(each("show ck", "restore ck"))
+      == CommandResult { exit_code: 2, stderr: "ptc: the image can't be restored: {reason}\n" }
+  })
+}
+
+test "a job that ends, fails or is stuck leaves the old checkpoint alone" with scenarios {
+  with_tool(() => {
+    expect run_command("run short.job --freeze-after 2 --save ck").exit_code == 0
+    saved = (read_file_bytes("ck/checkpoint.img"), read_file("ck/steps.txt"))
+    (source, exit_code) = each(("exit 0", 4), ("exit 9", 1), ("pipe r0, r1\nread r0, r0, 0, 1", 1))
+    write_file("a.job", source)
+    expect run_command("run a.job --freeze-after 50 --save ck").exit_code == exit_code
+    expect (read_file_bytes("ck/checkpoint.img"), read_file("ck/steps.txt")) == saved
+  })
+}
+
 test "bad options are refused before the job starts" with scenarios {
   with_tool(() => {
     (options, exit_code) = each(

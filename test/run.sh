@@ -33,6 +33,12 @@ cat before out | diff uninterrupted -
 expect_exit 0 "$PROGRAM" show window
 expect_text out 'read pipe 0, with 40 bytes unread'
 
+# If output is lost, the old image stays, so that another try can print it again.
+cp window/checkpoint.img old.img
+expect_exit 3 sh -c '"$PROGRAM" restore window --freeze-after 200000 --save window > /dev/full'
+expect_text err 'output was lost'
+cmp old.img window/checkpoint.img
+
 expect_exit 2 "$PROGRAM" run missing
 expect_text err 'no such file or folder'
 
