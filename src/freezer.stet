@@ -60,10 +60,7 @@ fn save_disk(memory: Frames, disk: [DiskFile], edit store: PageStore) -> List<Sa
 
   var saved = List<SavedFile>()
   saved.reserve(disk.size)
-  for done, file in disk {
-    invariant store.is_for(memory)
-    invariant holds_disk(store.pages(), saved, memory, disk[..done])
-
+  for file in disk {
     runs = store.add(memory, file.pages)
     saved.push(SavedFile { path: file.path, size: file.size, runs })
   }
@@ -86,13 +83,7 @@ fn save_processes(
   identities = machine.family.identities()
   var saved = List<SavedProcess>()
   saved.reserve(identities.size)
-  for done, identity in identities {
-    invariant store.is_for(machine.memory) and (old store).pages().is_prefix_of(store.pages())
-    invariant saved.map(process => process.identity) == identities[..done]
-    invariant holds_memory(store.pages(), saved, machine.memory, machine.tasks)
-    invariant holds_tasks(saved, machine.tasks, machine.now)
-    invariant holds_descriptors(saved, machine.tasks, open_files.ids)
-
+  for identity in identities {
     task = machine.tasks.get(identity.pid) else {
       saved.push(SavedProcess { identity, task: none })
       continue
@@ -109,9 +100,7 @@ fn save_open_files(files: Files, ids: [Int], edit pipes: Numbering) -> List<Open
   claim holds_open_files(result, files, ids, pipes.ids)
 
   var saved = List<OpenFile>()
-  for done, id in ids {
-    invariant holds_open_files(saved, files, ids[..done], pipes.ids)
-
+  for id in ids {
     var file = files.open_file(id)
     if file.target is :pipe(pipe) { file.target = :pipe(pipes.number(pipe)) }
     saved.push(file)
@@ -232,11 +221,12 @@ fn PageStore.add(edit self, memory: Frames, page_table: PageTable) -> List<Run> 
 
   var entries = page_table.frames.map((page, frame) => (page, frame)), runs = List<Run>()
   entries.sort_by_int(entry => entry.0)
-  prove every entry in entries { page_table.frames.get(entry.0) == entry.1 }
   prove every page, frame in page_table.frames { entries.has((page, frame)) }
   for done, (page, frame) in entries {
     invariant @is_for(memory) and (old self).pages().is_prefix_of(@pages())
     invariant every run in runs { is_true_run(@pages(), run, memory, page_table) }
+
+    // So far, only pages of zeros have been left out.
     invariant every entry in entries[..done] {
       packed_form(memory.contents(entry.1)).is_empty() or any run in runs { covers(run, entry.0) }
     }

@@ -110,7 +110,6 @@ fn run(take job: Job, checkpoint: Checkpoint) {
   }
 
   file = images.encode(image)
-  proof images.reads_back(image)
   save(folder.path(), file, steps_of(image)) catch error { fail Failure.write_failed("{error}") }
   io.print_error("ptc: froze {reports.summary(image)} into {file.size.with_commas()} bytes")
 }

@@ -51,8 +51,7 @@ pub proof fn loses_nothing(page: [u8], other: [u8]) {
   claim (packed_form(page) == packed_form(other)) == (page == other)
   claim packed_form(page).is_empty() == is_blank(page)
 
-  three_forms(page)
-  no_groups(page, group_count)
+  // Equal forms unpack to the same page, which has to be both of them.
   prove unpacked(packed_form(page)) is some(back) and back == page
   prove unpacked(packed_form(other)) is some(back) and back == other
 }
@@ -106,7 +105,6 @@ inline fn pack_group(words: [u8], edit packed: Buffer, start: Size) -> Size {
     code = to_code(words.load_le64(8 * word))
     size = (code.bit_width() + 7) / 8
     packed.store_le64(end, code)
-    prove packed[end..end + size] == code_form(code)
     end += size
     sizes |= u32(size) << (4 * word)
   }

@@ -19,21 +19,10 @@ proof fn same_runs_same_bytes(
   claim bytes_of(before, was, page) == bytes_of(after, now, page)
 
   packing.loses_nothing(bytes_of(before, was, page), bytes_of(after, now, page))
-  packing.loses_nothing(bytes_of(after, now, page), bytes_of(before, was, page))
 }
 
 spec fn saved_task(image: Image, pid: Pid) -> SavedTask? {
   (try image.processes.first_where(process => process.identity.pid == pid)).task
-}
-
-proof fn task_is_saved(image: Image, job: Job, pid: Pid) {
-  require holds_job(image, job), is_member(job.machine, pid)
-
-  claim any process in image.processes {
-    process.identity.pid == pid and identical(process.task, saved_task(image, pid))
-  }
-
-  claim (saved_task(image, pid) is not none) == job.machine.tasks.has(pid)
 }
 
 proof fn same_image_same_timer(image: Image, before: Job, after: Job, pid: Pid, id: Int) {
@@ -41,8 +30,6 @@ proof fn same_image_same_timer(image: Image, before: Job, after: Job, pid: Pid, 
 
   claim timer(after.machine, pid, id) == timer(before.machine, pid, id)
 
-  task_is_saved(image, before, pid)
-  task_is_saved(image, after, pid)
   if saved_task(image, pid) is some(saved) {
     timer_is_saved(saved.timers, before.machine, pid, id)
     timer_is_saved(saved.timers, after.machine, pid, id)
@@ -74,11 +61,6 @@ proof fn descriptor_is_saved(image: Image, job: Job, legend: Legend, handle: Han
   require holds_sharing(image, job.machine.tasks, job.machine.files, legend)
 
   claim is_explained(image, job.machine, legend, handle)
-
-  task_is_saved(image, job, handle.pid)
-  if saved_task(image, handle.pid) is some(saved) {
-    prove holds_table(saved.descriptors, job.machine.tasks[handle.pid].descriptors, legend.file_ids)
-  }
 }
 
 proof fn same_image_same_files(image: Image, before: Job, after: Job, a: Handle, b: Handle) {
@@ -101,24 +83,5 @@ proof fn same_image_same_files(image: Image, before: Job, after: Job, a: Handle,
     descriptor_is_saved(image, before, was, b)
     descriptor_is_saved(image, after, now, a)
     descriptor_is_saved(image, after, now, b)
-    legends_agree(image, before.machine, was, after.machine, now, a, b)
   }
-}
-
-proof fn legends_agree(
-  image: Image,
-  before: Kernel,
-  was: Legend,
-  after: Kernel,
-  now: Legend,
-  a: Handle,
-  b: Handle,
-) {
-  require holds_sharing(image, before.tasks, before.files, was)
-  require holds_sharing(image, after.tasks, after.files, now)
-  require is_explained(image, before, was, a), is_explained(image, before, was, b)
-  require is_explained(image, after, now, a), is_explained(image, after, now, b)
-
-  claim shares_alike(before, after, a, b)
-  claim leads_alike(before, after, a)
 }

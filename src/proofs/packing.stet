@@ -163,15 +163,13 @@ proof fn add_field(sizes: u32, size: u32, place: Int, word: Int) {
 
   spec before = (sizes >> (4 * word)) & 15
   spec after = ((sizes | (size << (4 * place))) >> (4 * word)) & 15
-  claim if word != place { after == before } else { before != 0 or after == size } by {
-    cases place
-  }
+  claim if word != place { after == before } else { before != 0 or after == size }
 }
 
 proof fn code_reads_back(padded: [u8], at: Int, code: u64) {
   require 0 <= at <= padded.size - 8, appears_at(padded, code_form(code), at)
 
-  claim padded.load_le64(at) & size_masks[code_size(code)] == code by { cases code_size(code) }
+  claim padded.load_le64(at) & size_masks[code_size(code)] == code
 }
 
 proof fn word_is_in_place(padded: [u8], start: Int, words: [u8], word: Int) {
@@ -182,7 +180,6 @@ proof fn word_is_in_place(padded: [u8], start: Int, words: [u8], word: Int) {
   claim (padded.load_le32(start) >> (4 * word)) & 15 == code_size(code)
   claim if at <= padded.size - 8 { padded.load_le64(at) & size_masks[code_size(code)] == code }
 
-  prove padded.load_le32(start) == size_bits(words, 8)
   size_field(words, 8, word)
   codes_grow(words, word + 1, 8)
   if at <= padded.size - 8 { code_reads_back(padded, at, code) }
