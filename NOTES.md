@@ -6,6 +6,9 @@
 - It doesn't say whether files outlast the machine. Here they don't, so the image holds their
   contents too.
 - It doesn't say whether timers run while a job is frozen. Here they stand still.
+- It doesn't say whether a save should try a whole restoration before it replaces the old image.
+  Here it only checks that the new one reads back and has a plan, since a trial made large freezes
+  take 35% to 95% longer.
 
 ## Rules that must always hold
 1. Descriptors that shared a file position before the checkpoint share one afterward, and separate

@@ -20,8 +20,12 @@ import ./timers { Time }
 
 pub fn freeze(job: Job) -> Image {
   claim result.processes.map(process => process.identity) == job.machine.family.identities()
+
+  // Nothing is dropped or mixed up, and whatever is shared is stored once.
   claim holds_job(result, job)
   claim are_stored_once(result.pages)
+
+  // A consistent image is one that reads back from its file.
   claim if soundness.is_sound(job) and result.next_pid <= images.max_next_pid {
     result.is_consistent()
   }

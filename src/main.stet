@@ -11,7 +11,7 @@ import ./reports
 import ./restorer
 import ./timers { Time }
 
-// The only image that's saved is the job's own, and its file reads back as exactly that image.
+// The only image that's saved is the one that was last frozen, and its file reads back exactly.
 claim before save(_, image_file, _) {
   last freezer.freeze returned image
     and images.decode(image_file) succeeds
