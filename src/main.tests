@@ -1,7 +1,7 @@
 // These tests run the real main on a simulated machine.
 import server/scenarios {
-  CommandResult, check_all_or_nothing, check_concurrent, read_file, read_file_bytes, run_command,
-  write_file,
+  CommandResult, check_all_or_nothing, check_concurrent, main_host, read_file, read_file_bytes,
+  run_command, write_file,
 }
 import ./helpers { image_after }
 
@@ -165,6 +165,22 @@ test "whatever fails during a save, the old image or the new one is left" with s
   with_tool(() => {
     expect run_command("run short.job --freeze-after 2 --save ck").exit_code == 0
     check_all_or_nothing("run short.job --freeze-after 50 --save ck", reads: ["show ck"])
+  })
+}
+
+test "if there's room for the image but not its steps, the command says that it was saved"
+    with scenarios {
+  with_tool(() => {
+    expect run_command("run short.job --freeze-after 2 --save ck").exit_code == 0
+    image = images.encode(image_after(50, short_job))
+    main_host().edit_disk(disk => { disk.max_file_size = image.size })
+
+    expect run_command("restore ck --freeze-after 48 --save ck") == CommandResult {
+      exit_code: 5,
+      stderr: "ptc: the image was saved, but not its steps: \"ck/steps.txt\": it's too large\n",
+    }
+
+    expect read_file_bytes("ck/checkpoint.img") == image and read_file("ck/steps.txt") is none
   })
 }
 
