@@ -94,7 +94,18 @@ fn run_until(edit job: Job, deadline: Time?) -> Bool {
   }
 }
 
+spec fn was_saved(path: Path) -> Bool {
+  any io.save(saved, _, _) returned _ { saved == path }
+}
+
 fn run(take job: Job, checkpoint: Checkpoint) {
+  // Success means that the image and its steps were written, and `write_failed` that neither was.
+  claim if succeeds and checkpoint.save is some(folder) {
+    was_saved(image_path(folder.path())) and was_saved(steps_path(folder.path()))
+  }
+
+  claim if fails Failure.write_failed(_) { io.save never returned _ }
+
   (some(ticks), some(folder)) = (checkpoint.freeze_after, checkpoint.save) else {
     _ = run_until(edit job, none)
     return

@@ -168,6 +168,27 @@ test "whatever fails during a save, the old image or the new one is left" with s
   })
 }
 
+test "whichever call to the disk fails, the exit code says which image is left" with scenarios {
+  with_tool(() => {
+    (early, late) = (image_after(2, short_job), image_after(50, short_job))
+    var exit_codes = Set<Int>()
+    for good_calls in 0..1000 {
+      expect run_command("run short.job --freeze-after 2 --save ck").exit_code == 0
+      main_host().edit_disk(disk => { disk.failing_calls = [good_calls] })
+      exit_code = run_command("restore ck --freeze-after 48 --save ck").exit_code
+      has_met_fault = main_host().edit_disk(disk => replace(edit disk.failing_calls, []).is_empty())
+
+      expect read_file_bytes("ck/checkpoint.img")
+        == images.encode(if exit_code is 0 | 5 { late } else { early })
+      if exit_code == 0 { expect read_file("ck/steps.txt") == steps_of(late) }
+      exit_codes.add(exit_code)
+      if not has_met_fault { break }
+    }
+
+    expect exit_codes == Set.of([0, 2, 3, 5])
+  })
+}
+
 test "if there's room for the image but not its steps, the command says that it was saved"
     with scenarios {
   with_tool(() => {
