@@ -9,6 +9,8 @@
 - It doesn't say whether a save should try a whole restoration before it replaces the old image.
   Here it only checks that the new one reads back and has a plan, since a trial made large freezes
   take 35% to 95% longer.
+- It doesn't say what to keep if there's room for the new image but not its steps. Here the new image
+  is kept, since it holds the work, and the command exits with 5. It could keep the old one instead.
 
 ## Rules that must always hold
 1. Descriptors that shared a file position before the checkpoint share one afterward, and separate
@@ -18,7 +20,8 @@
 4. Any family that a job can make can be restored, with the same ids, parents, groups and sessions.
 5. A job prints the same results, however often and whenever it's frozen.
 6. Whatever is shared is stored once.
-7. A damaged image is refused, and a failed save never costs me my previous image.
+7. A damaged image is refused, and a failed save never costs me my previous image: that only goes
+   once the new one is in its place, and a failure after that has its own exit code.
 
 ## Other rules that a user would notice
 - Opening a file to write creates it if it's missing, and never empties it. Files only grow, up to

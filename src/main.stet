@@ -40,7 +40,12 @@ Checkpoint is cli.Cli {
 }
 
 // The ways that a command can fail. Those that hold a text hold the message for the user.
-type Failure = job_failed(Text) | bad_input(Text) | write_failed(Text) | nothing_to_freeze
+type Failure =
+  | job_failed(Text)
+  | bad_input(Text)
+  | write_failed(Text)  // The folder still has its old image.
+  | nothing_to_freeze
+  | save_unfinished(Text)  // The new image has replaced the old one, or may have.
 
 fn image_path(folder: Path) -> Path { "{folder}/checkpoint.img" }
 
@@ -121,7 +126,7 @@ fn run(take job: Job, checkpoint: Checkpoint) {
   }
 
   file = images.encode(image)
-  save(folder.path(), file, steps_of(image)) catch error { fail Failure.write_failed("{error}") }
+  save(folder.path(), file, steps_of(image))
   io.print_error("ptc: froze {reports.summary(image)} into {file.size.with_commas()} bytes")
 }
 
@@ -138,12 +143,27 @@ fn save(folder: Path, image_file: [u8], listing: Str) {
         or any io.save(earlier, _, _) returned _ { earlier == image_path(folder) })
   }
 
-  claim never uses files except [io.lock, io.remove, io.save]
+  claim never uses files except [files.read, io.lock, io.remove, io.save]
 
-  _lock = io.lock("{folder}/")
-  io.remove(steps_path(folder))
-  io.save(image_path(folder), image_file)
-  io.save(steps_path(folder), listing)
+  _lock = io.lock("{folder}/") catch error { fail Failure.write_failed("{error}") }
+  io.remove(steps_path(folder)) catch error { fail Failure.write_failed("{error}") }
+  io.save(image_path(folder), image_file) catch error {
+    // A save syncs the folder after its rename, so it can fail with the new file in place.
+    if not may_hold(folder, image_file) { fail Failure.write_failed("{error}") }
+    fail Failure.save_unfinished("the new image may have replaced the old one: {error}")
+  }
+
+  io.save(steps_path(folder), listing) catch error {
+    fail Failure.save_unfinished("the image was saved, but not its steps: {error}")
+  }
+}
+
+fn may_hold(folder: Path, image_file: [u8]) -> Bool {
+  found = io.read(image_path(folder)) catch error {
+    return error.reason is not :missing | :is_folder
+  }
+
+  found == image_file
 }
 
 fn perform(command: Command) {
@@ -166,6 +186,7 @@ fn main() -> u8 {
       :bad_input(message) => report(2, message)
       :write_failed(message) => report(3, message)
       :nothing_to_freeze => report(4, "the job has finished, so there's nothing to freeze")
+      :save_unfinished(message) => report(5, message)
     }
   }
 
