@@ -1,4 +1,5 @@
 // These tests run the real main on a simulated machine.
+import file_details
 import server/scenarios {
   CommandResult, check_all_or_nothing, check_concurrent, main_host, read_file, read_file_bytes,
   run_command, write_file,
@@ -158,6 +159,17 @@ test "bad options are refused before the job starts" with scenarios {
     )
     result = run_command("run curves.job {options}")
     expect result.exit_code == exit_code and result.stdout == ""
+  })
+}
+
+test "a folder that can't be written is refused before the job starts" with scenarios {
+  with_tool(() => {
+    expect run_command("run short.job --freeze-after 2 --save ck").exit_code == 0
+    main_host().run_function(() => file_details.chmod("ck", 0o555))
+    expect run_command("run curves.job --freeze-after 400000 --save ck") == CommandResult {
+      exit_code: 3,
+      stderr: "ptc: \"ck/checkpoint.img\": access is denied\n",
+    }
   })
 }
 
