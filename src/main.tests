@@ -166,10 +166,54 @@ test "a folder that can't be written is refused before the job starts" with scen
   with_tool(() => {
     expect run_command("run short.job --freeze-after 2 --save ck").exit_code == 0
     main_host().run_function(() => file_details.chmod("ck", 0o555))
-    expect run_command("run curves.job --freeze-after 400000 --save ck") == CommandResult {
-      exit_code: 3,
-      stderr: "ptc: \"ck/checkpoint.img\": access is denied\n",
+    expect run_command("run curves.job --freeze-after 400000 --save ck")
+      == CommandResult { exit_code: 3, stderr: "ptc: \"ck/checkpoint.img\": access is denied\n" }
+  })
+}
+
+table Obstacle     | allows_save: Bool {
+  read_only_folder | false
+  read_only_image  | false
+  read_only_steps  | true
+  folder_as_image  | false
+  link_to_outside  | false
+  link_to_inside   | true
+  linked_folder    | true
+}
+
+fn Obstacle.put_in_place(self) {
+  match self {
+    :read_only_folder => file_details.chmod("ck", 0o555)
+    :read_only_image => file_details.chmod("ck/checkpoint.img", 0o444)
+    :read_only_steps => file_details.chmod("ck/steps.txt", 0o444)
+    :folder_as_image => {
+      io.remove("ck/checkpoint.img")
+      io.make_folders("ck/checkpoint.img")
     }
+    :link_to_outside => {
+      io.rename("ck/checkpoint.img", "moved")
+      file_details.make_symlink("../moved", "ck/checkpoint.img")
+    }
+    :link_to_inside => {
+      io.rename("ck/checkpoint.img", "ck/moved")
+      file_details.make_symlink("moved", "ck/checkpoint.img")
+    }
+    :linked_folder => {
+      io.rename("ck", "moved")
+      file_details.make_symlink("moved", "ck")
+    }
+  }
+}
+
+test "whatever is in the folder, a job either gets saved or doesn't start" with scenarios {
+  with_tool(() => {
+    expect run_command("run short.job --freeze-after 2 --save ck").exit_code == 0
+    obstacle = each(Obstacle.all)
+    main_host().run_function(() => obstacle.put_in_place())
+    write_file("a.job", "print 1, \"ran\"\nspin: jump spin")
+    result = run_command("run a.job --freeze-after 50 --save ck")
+    expect (result.exit_code, result.stdout)
+      == if obstacle.allows_save { (0, "ran") } else { (3, "") }
   })
 }
 
