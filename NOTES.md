@@ -38,6 +38,8 @@
 - When every process is waiting and some wait for timers, the clock skips ahead, and the skipped
   ticks count toward `--freeze-after`.
 - Restoring doesn't use up an image, and a job that ends or fails leaves its folder's old one alone.
+- The folder for `--save` is made, and refused if it can't take an image, before the job runs. A lack
+  of room is only found at the save.
 - An image that wouldn't read back isn't saved. The command exits with 3, and the old one stays.
 - A save that's interrupted may leave an image with no `steps.txt`, but never with another image's.
   `show` prints the steps again.

@@ -2,6 +2,7 @@
 import cli
 import io
 import system
+import unix { FileControl }
 import ./assembler
 import ./freezer
 import ./images { Image }
@@ -18,7 +19,13 @@ claim before save(_, image_file, _) {
     and images.decode(image_file) == image
 }
 
-claim never uses files except [files.read, io.make_folders, save]
+claim never uses files except [
+  files.read,
+  io.make_folders,
+  io.Folder.open_to_edit,
+  FileControl.check_write_access_in,
+  save,
+]
 
 // Freezes a family of simulated processes into an image, and rebuilds it by system calls.
 type Command =
@@ -116,8 +123,7 @@ fn run(take job: Job, checkpoint: Checkpoint) {
     return
   }
 
-  // A mistyped folder should be found out before hours of work, and not after.
-  io.make_folders(folder.path()) catch error { fail Failure.write_failed("{error}") }
+  prepare_folder(folder.path()) catch error { fail Failure.write_failed("{error}") }
   if not run_until(edit job, job.machine.now + ticks) { fail Failure.nothing_to_freeze }
 
   image = freezer.freeze(job)
@@ -128,6 +134,19 @@ fn run(take job: Job, checkpoint: Checkpoint) {
   file = images.encode(image)
   save(folder.path(), file, steps_of(image))
   io.print_error("ptc: froze {reports.summary(image)} into {file.size.with_commas()} bytes")
+}
+
+// A folder that won't take an image should be found out before hours of work, and not after.
+fn prepare_folder(folder: Path) {
+  io.make_folders(folder)
+  _ = io.stat(image_path(folder))  // This refuses a link that leads out of the folder.
+
+  // The full check would refuse any link, so for one of those it only asks about the folder.
+  (opened, name) = (io.Folder.open_to_edit(folder), "checkpoint.img")
+  is_link = opened.stat(name)?.kind == :link
+  if FileControl.check_write_access_in(opened.handle, name, not is_link) is :failed(reason) {
+    fail opened.error(name, reason)
+  }
 }
 
 // Each file is replaced whole. The old steps go first, so they're never beside the new image.
