@@ -100,3 +100,20 @@ test "descriptors share after a restoration just as they did before" (seed: u32)
   expect restored.tasks[1].descriptors.entries().is_empty()
   expect freezer.freeze(Job { program: Program {}, machine: restored }) == image
 }
+
+// How many descriptors the plan's spawns hand down, and how many the processes end up with.
+fn inherited_and_kept(image: Image) -> (Int, Int) {
+  inherited = plan(image).sum(step => if step.call is :spawn(_, given, _) { given.size } else { 0 })
+  (inherited, image.processes.sum(process => process.task?.descriptors.size else 0))
+}
+
+test "a chain whose every link has a pipe to an orphan doesn't hand all the pipes down" {
+  (inherited, kept) = inherited_and_kept(image_after(90_000, `
+    again: pipe r1, r2; fork r0; jeq r0, 0, launcher
+    wait r0, r0; close r2; fork r0; jne r0, 0, sleep
+    close r1; add r3, r3, 1; jlt r3, 500, again; jump sleep
+    launcher: fork r0; jeq r0, 0, sleep; exit 0
+    sleep: timer 0, 100000, 0; await r0, 0
+    `))
+  expect kept == 4503 and inherited < 2 * kept
+}
