@@ -87,18 +87,24 @@ fn sharing(machine: Kernel) -> List<((Pid, Int), (Pid, Int))> {
   pairs
 }
 
+fn image_of(machine: Kernel) -> Image { freezer.freeze(Job { program: Program {}, machine }) }
+
+fn expect_same_sharing(original: Kernel) {
+  image = image_of(original)
+  var restored = Kernel {}
+  for step in plan(image) { step.perform(image, [], edit restored) }
+  expect sharing(restored) == sharing(original)
+  expect restored.tasks[1].descriptors.entries().is_empty()
+  expect image_of(restored) == image
+}
+
 test "descriptors share after a restoration just as they did before" (seed: u32) {
   var rng = random.new(seed), original = Kernel.start_job()
   for _ in 0..120 {
     make_random_call(edit original, edit rng) catch _ {}
   }
 
-  image = freezer.freeze(Job { program: Program {}, machine: original })
-  var restored = Kernel {}
-  for step in plan(image) { step.perform(image, [], edit restored) }
-  expect sharing(restored) == sharing(original)
-  expect restored.tasks[1].descriptors.entries().is_empty()
-  expect freezer.freeze(Job { program: Program {}, machine: restored }) == image
+  expect_same_sharing(original)
 }
 
 // How many descriptors the plan's spawns hand down, and how many the processes end up with.
@@ -116,4 +122,44 @@ test "a chain whose every link has a pipe to an orphan doesn't hand all the pipe
     sleep: timer 0, 100000, 0; await r0, 0
     `))
   expect kept == 4503 and inherited < 2 * kept
+}
+
+// Mostly one long line of descent, with orphans and side branches, in which each process has only a
+// few descriptors.
+fn deep_family(edit rng: random.Rng, moves: Int) -> Kernel {
+  session_length = 1 + rng.below(100)
+  var machine = Kernel.start_job(), youngest: Pid = 2
+  for _ in 0..moves {
+    match rng.below(9) {
+      0 | 1 => youngest = machine.fork(youngest)
+      2 => _ = machine.fork(youngest)
+      3 | 4 => {
+        launcher = machine.fork(youngest)
+        _ = machine.fork(launcher)
+        machine.exit(launcher, 0)
+      }
+      5 => if rng.below(session_length) == 0 {
+        machine.family.setsid(youngest) catch _ {}
+      }
+      6 => _ = machine.open(youngest, "/dev/console", :write)
+      else => _ = machine.write(youngest, machine.pipe(youngest).1, rng.bytes(2))
+    }
+
+    for entry in machine.tasks[youngest].descriptors.entries() {
+      if rng.below(4) == 0 { machine.close(youngest, entry.descriptor) }
+    }
+  }
+
+  machine
+}
+
+test "however deep a family is, its plan is right, and is in proportion to its image" (seed: u32) {
+  set_time_limit(120s)
+  var rng = random.new(seed)
+  machine = deep_family(edit rng, rng.below(1500))
+  expect_same_sharing(machine)
+
+  image = image_of(machine)
+  (inherited, kept) = inherited_and_kept(image)
+  expect inherited + plan(image).size <= 10 * (kept + image.processes.size)
 }
