@@ -124,6 +124,13 @@ pub fn Kernel.dup2(edit self, pid: Pid, source: Int, target: Int) {
   if @tasks[pid].descriptors.put(descriptor, file) is some(replaced) { @files.release(replaced) }
 }
 
+// Duplicates another process's descriptor, as pidfd_getfd does.
+pub fn Kernel.dup_from(edit self, pid: Pid, owner: Pid, source: Int) -> Descriptor {
+  file = @file(owner, source)
+  @files.retain(file)
+  @tasks[pid].descriptors.add(file)
+}
+
 pub fn Kernel.close(edit self, pid: Pid, descriptor: Int) {
   file = @tasks[pid].descriptors.remove(descriptor) else fail Refusal.bad_descriptor
   @files.release(file)

@@ -5,7 +5,7 @@
 import ./descriptors { Descriptor, Entry, Table }
 import ./family { init_pid }
 import ./images { Image, SavedTask }
-import ./inheritance { final_descriptors }
+import ./inheritance { Inheritance, final_descriptors }
 import ./lineage { ImpossibleFamily, Node }
 import ./steps { Call, Step }
 
@@ -19,6 +19,7 @@ type Layout {
   inherited: List<List<Int>>,
   pipe_ends: Map<(Int, Bool), Int>,    // the open file for a pipe's number and whether it's to read
   usual_places: Map<Int, Descriptor>,  // each open file's number in the first process that has it
+  loans: Map<Int, Descriptor>,         // init's number for each file that it has opened to lend
 }
 
 // One process's steps so far, and the descriptors that it will have after them.
@@ -43,8 +44,8 @@ pub fn plan(image: Image) -> List<Step> fails ImpossibleFamily {
     }
   }
 
-  inherited = inheritance.inherited_files(image, tree.nodes)
-  layout = Layout { image, nodes: tree.nodes, inherited, pipe_ends, usual_places }
+  Inheritance { inherited, lent } = inheritance.plan(image, tree.nodes)
+  var layout = Layout { image, nodes: tree.nodes, inherited, pipe_ends, usual_places, loans: Map() }
   var all = List<Step>(), at_birth = List.filled(tree.nodes.size, List<Entry>())
   for at, node in tree.nodes {
     var script = Script.inheriting(at_birth[at])
@@ -52,9 +53,14 @@ pub fn plan(image: Image) -> List<Step> fails ImpossibleFamily {
     script.spawn_children(layout, node, edit at_birth)
     script.arrange_descriptors(layout, final_descriptors(image, node))
     if inheritance.task_of(image, node) is some(task) { script.load(task) }
+    if node.pid == init_pid {
+      layout.loans = Map.of(lent, file => (file, script.obtain(layout, file)))
+    }
+
     for call in take script.calls { all.push(Step { pid: node.pid, call }) }
   }
 
+  for _, descriptor in layout.loans { all.push(Step { pid: init_pid, call: :close(descriptor) }) }
   all.extend(tree.finish)
   all.push(Step { pid: init_pid, call: :set_turn(image.turn) })
   all
@@ -127,9 +133,14 @@ fn Script.spawn_children(edit self, layout: Layout, node: Node, edit at_birth: [
   if needs_setsid { @calls.push(:setsid) }
 }
 
-// Returns a descriptor for an open file. If the process didn't inherit it, it's the one to open it.
+// Returns a descriptor for an open file. If the process didn't inherit it and can't borrow it, it's
+// the one to open it.
 fn Script.obtain(edit self, layout: Layout, file: Int) -> Descriptor {
   if @places.get(file) is some(place) { return place }
+  if layout.loans.get(file) is some(source) {
+    @calls.push(:dup_from(init_pid, source, @add(file)))
+    return @places[file]
+  }
 
   saved = layout.image.open_files[file]
   match saved.target {

@@ -56,6 +56,24 @@ test "heirs get a file at the number that they want" {
   expect calls_of(3, source).is_empty()
 }
 
+test "a file whose users are far apart is lent by init" {
+  // The last of a line of descent shares a file with an orphan.
+  source = `
+    close 0; close 1; close 2; set r3, GENERATIONS
+    again: sub r3, r3, 1; jeq r3, 0, last; fork r0; jeq r0, 0, again; wait r0, r0
+    last: open r0, "/dev/console", write; fork r0; jne r0, 0, spin; fork r0; jeq r0, 0, spin; exit 0
+    spin: jump spin
+    `
+  near = source.replace("GENERATIONS", "8")
+  expect calls_of(8, near) == [:spawn(9, [0], :member), :close(0)]
+
+  far = source.replace("GENERATIONS", "9")
+  expect calls_of(1, far)[..4]
+    == [:spawn(2, [], :member), :spawn(12, [], :member), :open(none, :write, 0), :close(0)]
+  expect calls_of(10, far) == [:spawn(11, [], :member), :dup_from(1, 0, 0)]
+  expect calls_of(12, far) == [:dup_from(1, 0, 0)]
+}
+
 fn live_pids(machine: Kernel) -> List<Pid> { machine.tasks.keys().filter(pid => pid != 1).sorted() }
 
 fn make_random_call(edit machine: Kernel, edit rng: random.Rng) {

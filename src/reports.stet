@@ -84,6 +84,7 @@ fn add_call(edit text: Text, image: Image, call: Call) {
     }
     :seek(descriptor, position) => text.add("seek({descriptor}, {position})")
     :dup2(source, target) => text.add("dup2({source}, {target})")
+    :dup_from(owner, source, opened) => text.add("dup_from(process {owner}, {source}) = {opened}")
     :close(descriptor) => text.add("close({descriptor})")
     :grow(descriptor, size) => text.add("grow({descriptor}, {size})")
     :clone_pages(descriptor, run) => text.add("clone_pages({descriptor}, {describe(run)})")

@@ -32,6 +32,7 @@ pub type Call =
   | refill(write_end: Descriptor, pipe: Size)  // writes the bytes that were unread
   | seek(Descriptor, position: Int)
   | dup2(source: Descriptor, target: Descriptor)
+  | dup_from(owner: Pid, source: Descriptor, opened: Descriptor)
   | close(Descriptor)
   | grow(Descriptor, size: Int)
   | clone_pages(Descriptor, Run)
@@ -64,6 +65,9 @@ pub fn Step.perform(self, image: Image, stored: [Frame], edit machine: Kernel) f
     }
     :seek(descriptor, position) => machine.seek(@pid, descriptor, position)
     :dup2(source, target) => machine.dup2(@pid, source, target)
+    :dup_from(owner, source, opened) => {
+      if machine.dup_from(@pid, owner, source) != opened { mispredicted() }
+    }
     :close(descriptor) => machine.close(@pid, descriptor)
     :grow(descriptor, size) => machine.grow(@pid, descriptor, size)
     :clone_pages(descriptor, run) =>

@@ -54,6 +54,31 @@ write r0, 1, 0, r5
 print 1, " {r4}\n"
 EOF
 
+# A chain of 50,000 generations, each of which has a pipe from an orphan.
+check daemons 15000000 <<EOF
+again: pipe r1, r2
+fork r0
+jeq r0, 0, launcher
+wait r0, r0
+close r2
+add r3, r3, 1
+jeq r3, 50000, listen
+fork r0
+jne r0, 0, listen
+close r1
+jump again
+listen: read r5, r1, 0, 8
+write r0, 1, 0, r5
+read r5, r1, 0, 8
+print 1, " {r5}\n"
+exit 0
+launcher: fork r0
+jeq r0, 0, daemon
+exit 0
+daemon: $sleep_through_checkpoint
+print r2, "{r3}"
+EOF
+
 # Two processes that share 50,000 files and 50,000 pipes. One moves each position, and the other
 # adds them up.
 check descriptors 7000000 <<EOF
