@@ -1,5 +1,5 @@
 // Rebuilds a job on a new machine, from its image.
-import ./family { Pid }
+import ./family { Pid, init_pid }
 import ./fidelity
 import ./freezer
 import ./images { Image }
@@ -10,6 +10,7 @@ import ./pages { Frame, Frames }
 import ./planner
 import ./processor
 import ./refusals { Refusal }
+import ./traps
 
 // An image that this program wrote gives none of these.
 pub type RestoreError =
@@ -31,17 +32,24 @@ pub fn RestoreError.message(self) -> Text {
 pub fn restore(image: Image) -> Job fails RestoreError {
   // Nothing runs here, and nothing is made ready to run until the machine holds exactly what the
   // image does. In particular it has the image's processes and no others, so no helper is left.
-  claim processor.compute never called
+  claim processor.compute never called and traps.trap never called
   claim before Kernel.resume(machine) {
     machine.family.identities() == image.processes.map(process => process.identity)
   }
 
   claim before Kernel.resume(_) { last freezer.freeze returned rebuilt and rebuilt == image }
+
+  // Init isn't in the image. If it kept one end of a pipe, the job would never see that end close.
+  claim before Kernel.resume(machine) {
+    machine.tasks.get(init_pid) is some(init) and init.descriptors.is_empty()
+  }
+
   claim if succeeds { Kernel.resume called }
   claim if succeeds { fidelity.holds_job(image, result) }
 
   var job = Job { program: image.program, machine: rebuild(image) }
   if freezer.freeze(job) != image { fail RestoreError.differs }
+  if not job.machine.tasks[init_pid].descriptors.is_empty() { panic("init closes what it opens") }
   job.machine.resume()
   job
 }
