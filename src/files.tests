@@ -52,3 +52,14 @@ test "a pipe's writer waits for room, and fails once the reader has gone" {
   expect files.woken == [3]
   expect files.write(edit memory, writer, "a", 3) fails :broken_pipe
 }
+
+test "a write wakes only the next of a pool of readers" {
+  var files = Files.new(), memory = Frames.new()
+  (reader, writer) = files.open_pipe()
+  for worker in 3..1000 {
+    if worker != 500 { expect files.read(memory, reader, 8, worker) is none }
+  }
+
+  expect files.write(edit memory, writer, "one item", 500)
+  expect files.woken.size == 1 and files.woken[0] == 501
+}
