@@ -1,3 +1,5 @@
+import random
+
 test "each open of a file has its own position" {
   var files = Files.new(), memory = Frames.new()
   expect files.open("curves", :read) fails :no_file
@@ -62,4 +64,27 @@ test "a write wakes only the next of a pool of readers" {
 
   expect files.write(edit memory, writer, "one item", 500)
   expect files.woken.size == 1 and files.woken[0] == 501
+}
+
+test "however many wait at a pipe, the wakings are in proportion to the transfers" (seed: u32) {
+  var rng = random.new(seed), files = Files.new(), memory = Frames.new()
+  (reader, writer) = files.open_pipe()
+  sizes = [1 + rng.below(9), 1 + rng.below(pipes.capacity)]
+  reader_share = 1 + rng.below(9)
+  var waiting = Set<Pid>(), bytes = List.filled(pipes.capacity, u8(0))
+  for _ in 0..400 {
+    pid = 2 + rng.below(100)
+    if waiting.has(pid) { continue }
+    size = sizes[rng.below(2)]
+    is_done = if rng.below(10) < reader_share {
+      files.read(memory, reader, size, pid) is not none
+    } else {
+      files.write(edit memory, writer, bytes[..size], pid)
+    }
+
+    // At most one reader is woken, and one writer of each size.
+    expect files.woken.size <= if is_done { 3 } else { 0 }
+    for woken in replace(edit files.woken, []) { expect waiting.swap_remove(woken) }
+    if not is_done { waiting.add(pid) }
+  }
 }
