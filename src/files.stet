@@ -6,6 +6,7 @@ import ./family { Pid }
 import ./pages { Frames, PageTable }
 import ./pipes
 import ./refusals { Refusal }
+import ./waiters { Waiters }
 
 pub const console_path = "/dev/console"
 pub const max_file_size = 1 << 48
@@ -30,7 +31,8 @@ type Pipe {
   buffer: pipes.Buffer = pipes.Buffer.new(),
   has_reader: Bool = true,
   has_writer: Bool = true,
-  waiters: List<Pid> = [],
+  readers: Waiters = Waiters.new(),
+  writers: Waiters = Waiters.new(),
 }
 
 type Slot { file: OpenFile, descriptor_count: Int = 1 }
@@ -38,7 +40,7 @@ type Slot { file: OpenFile, descriptor_count: Int = 1 }
 pub type Files {
   pub disk: List<DiskFile> = [],
   pub console: List<u8> = [],  // what's been printed and not yet collected
-  pub woken: List<Pid> = [],   // the processes whose pipe has changed since they had to wait
+  pub woken: List<Pid> = [],   // the processes that had to wait at a pipe, and should try again
   paths: Map<Text, Size> = Map(),
   slots: Map<Int, Slot> = Map(),
   pipes: Map<Int, Pipe> = Map(),
@@ -113,13 +115,19 @@ pub fn Files.release(edit self, id: Int) {
   file = @open_file(id)
   @slots.swap_remove(id)
   :pipe(number) = file.target else return
-  @wake(number)
   edit pipe = @pipes[number]
+  pipe.readers.wake_all(edit @woken)
+  pipe.writers.wake_all(edit @woken)
   if file.mode.can_read { pipe.has_reader = false } else { pipe.has_writer = false }
   if not pipe.has_reader and not pipe.has_writer { @pipes.swap_remove(number) }
 }
 
-fn Files.wake(edit self, pipe: Int) { @woken.append(replace(edit @pipes[pipe].waiters, [])) }
+// This has to follow every transfer, since the waiters that are left rely on it.
+fn Pipe.wake_next(edit self, running: Pid, edit woken: List<Pid>) {
+  unread = @buffer.unread().size
+  @readers.wake_next(unread, running, edit woken)
+  @writers.wake_next(pipes.capacity - unread, running, edit woken)
+}
 
 pub fn Files.disk_number(self, id: Int) -> Size {
   :disk(number) = @open_file(id).target else fail Refusal.not_on_disk
@@ -150,12 +158,12 @@ pub fn Files.read(edit self, memory: Frames, id: Int, limit: Size, caller: Pid) 
     :pipe(number) => {
       edit pipe = @pipes[number]
       if limit > 0 and pipe.buffer.unread().is_empty() and pipe.has_writer {
-        pipe.waiters.push(caller)
+        pipe.readers.add(caller, need: 1)
         return none
       }
 
       bytes = pipe.buffer.read(limit)
-      @wake(number)
+      pipe.wake_next(caller, edit @woken)
       bytes
     }
   }
@@ -179,11 +187,11 @@ pub fn Files.write(edit self, edit memory: Frames, id: Int, bytes: [u8], caller:
       if not pipe.has_reader { fail Refusal.broken_pipe }
       if bytes.size > pipes.capacity { fail Refusal.out_of_range }
       if not pipe.buffer.write(bytes) {
-        pipe.waiters.push(caller)
+        pipe.writers.add(caller, need: bytes.size)
         return false
       }
 
-      @wake(number)
+      pipe.wake_next(caller, edit @woken)
     }
   }
 

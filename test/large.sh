@@ -79,6 +79,26 @@ daemon: $sleep_through_checkpoint
 print r2, "{r3}"
 EOF
 
+# 100,000 workers that wait at one queue, which gets its items slowly.
+check pool 15000000 <<EOF
+pipe r1, r2
+hire: fork r0
+jeq r0, 0, worker
+add r3, r3, 1
+jlt r3, 100000, hire
+$sleep_through_checkpoint
+offer: timer 0, 100, 0
+await r0, 0
+store 0, r3
+write r0, r2, 0, 8
+sub r3, r3, 1
+jne r3, 0, offer
+exit 0
+worker: read r0, r1, 0, 8
+load r1, 0
+print 1, "{r3} {r1}\n"
+EOF
+
 # Two processes that share 50,000 files and 50,000 pipes. One moves each position, and the other
 # adds them up.
 check descriptors 7000000 <<EOF
