@@ -71,6 +71,12 @@ test "processes that crowd one pipe get through in the same order" (seed: u32) {
   expect_same_runs(source, () => 1 + rng.below(6))
 }
 
+test "a job that gets stuck on the tick of its freeze ends the same way after a restoration" {
+  // The sixth tick is the child's exit, which leaves its parent waiting for ever.
+  source = "pipe r1, r2; fork r0; jeq r0, 0, child; read r0, r1, 0, 1; child: set r3, 1; exit 0"
+  expect_same_runs(source, () => 1)
+}
+
 test "a job can be frozen after every single tick" {
   expect_same_runs(
     `
