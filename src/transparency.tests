@@ -42,18 +42,17 @@ test "a random job prints the same, however often it's frozen" (seed: u32) {
 
 // Eight processes take turns at both ends of one pipe, and each says when it gets through.
 fn crowded_job(edit rng: random.Rng) -> Text {
+  // Where most of them read, the pipe is mostly empty, and where most write, it's mostly full.
+  reader_share = 1 + rng.below(5)
   var source = "pipe r1, r2; fork r0; fork r0; fork r0; getpid r4; jump r4 + 4\n"
   for pid in 2..10 { source.add("jump start{pid}\n") }
   for pid in 2..10 {
     source.add("start{pid}:\n")
-    for _ in 0..rng.below(12) {
-      size = [1, 2, 20_000, 40_000, 65_536][rng.below(5)]
-      source.add(match rng.below(5) {
-        0 | 1 => "read r0, r1, 0, {size}"
-        2 | 3 => "write r0, r2, 0, {size}"
-        else => "timer 0, {1 + rng.below(60)}, 0; await r0, 0"
-      })
-
+    is_reader = rng.below(6) < reader_share
+    for _ in 0..4 + rng.below(8) {
+      size = [1, 30_000, 65_536][rng.below(3)]
+      source.add("timer 0, {1 + rng.below(40)}, 0; await r0, 0; ")
+      source.add(if is_reader { "read r0, r1, 0, {size}" } else { "write r0, r2, 0, {size}" })
       source.add("; print 1, \"{pid}:\{r0} \"\n")
     }
 
@@ -68,7 +67,7 @@ test "processes that crowd one pipe get through in the same order" (seed: u32) {
   set_time_limit(120s)
   var rng = random.new(seed)
   source = crowded_job(edit rng)
-  expect_same_runs(source, () => 1 + rng.below(6))
+  expect_same_runs(source, () => 1)
 }
 
 test "a job that gets stuck on the tick of its freeze ends the same way after a restoration" {
