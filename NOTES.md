@@ -37,6 +37,7 @@
   and the reason is printed on the console.
 - When every process is waiting and some wait for timers, the clock skips ahead, and the skipped
   ticks count toward `--freeze-after`.
+- A job that gets stuck on the very tick of its freeze is saved, and is reported when it's restored.
 - Restoring doesn't use up an image, and a job that ends or fails leaves its folder's old one alone.
 - The folder for `--save` is made, and refused if it can't take an image, before the job runs. A lack
   of room is only found at the save.

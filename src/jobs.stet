@@ -35,7 +35,7 @@ fn Job.run_briefly(edit self, deadline: Time?) -> Outcome? {
   var work = 0
   while work < output_delay {
     turn = @machine.scheduler.next_turn(@machine.now) else {
-      alarm = @machine.scheduler.next_alarm() else return @final_outcome()
+      alarm = @machine.scheduler.next_alarm() else return @final_outcome(deadline)
       @machine.now = min(alarm, deadline else alarm)
       if @machine.now == deadline { return :time_up }
       continue
@@ -55,8 +55,13 @@ fn Job.run_briefly(edit self, deadline: Time?) -> Outcome? {
   none
 }
 
-fn Job.final_outcome(self) -> Outcome {
-  if @machine.tasks.size > 1 { return :stuck }
+// A job is never found to be stuck at its deadline. Its processes make no tries then, and whether
+// they're already known to be waiting depends on whether it was restored.
+fn Job.final_outcome(self, deadline: Time?) -> Outcome {
+  if @machine.tasks.size > 1 {
+    return if @machine.now == deadline { :time_up } else { :stuck }
+  }
+
   :ended(@machine.family.identity(first_pid).exit_status else panic("only init is left"))
 }
 
