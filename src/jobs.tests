@@ -52,3 +52,13 @@ test result_of {
   `div r0, 1, r0`                     => ("process 2 was killed at line 1: division by zero\n", :ended(255))
   `timer 0, -1, 0`                    => ("process 2 was killed at line 1: a number is out of range\n", :ended(255))
 }
+
+// Runs a job that writes to the console in a loop, and returns the size of each piece of output.
+fn output_pieces(size: Int, count: Int) -> List<Int> {
+  var job = start("again: write r0, 1, 0, {size}; add r1, r1, 1; jlt r1, {count}, again")
+  var pieces = List<Int>()
+  expect job.run(none, bytes => pieces.push(bytes.size)) == :ended(0)
+  pieces
+}
+
+test "a job's large output isn't all held in memory" { expect output_pieces(65_536, 200).size > 1 }
