@@ -62,3 +62,12 @@ fn output_pieces(size: Int, count: Int) -> List<Int> {
 }
 
 test "a job's large output isn't all held in memory" { expect output_pieces(65_536, 200).size > 1 }
+
+test "whatever its writes' size, output comes whole, in pieces of at most 8 MiB" (
+  shift: u8,
+  count: u8,
+) {
+  size = 65_536 >> (shift % 17)
+  pieces = output_pieces(size, 200 + Int(count))
+  expect pieces.sum() == size * (200 + Int(count)) and pieces.all(piece => piece <= 8 << 20)
+}
