@@ -13,6 +13,9 @@ const fault_status = 255
 // Output is handed over after this many ticks of work, so that it appears while the job runs.
 const output_delay = 20_000
 
+// It's also handed over at the end of any turn that leaves this many bytes of it.
+const output_batch = 65_536
+
 pub data Job { program: Program, machine: Kernel }
 
 pub type Outcome =
@@ -33,7 +36,7 @@ pub fn Job.run<E>(edit self, deadline: Time?, print: fn([u8]) fails E) -> Outcom
 
 fn Job.run_briefly(edit self, deadline: Time?) -> Outcome? {
   var work = 0
-  while work < output_delay {
+  while work < output_delay and @machine.files.console.size < output_batch {
     turn = @machine.scheduler.next_turn(@machine.now) else {
       alarm = @machine.scheduler.next_alarm() else return @final_outcome(deadline)
       @machine.now = min(alarm, deadline else alarm)
