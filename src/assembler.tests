@@ -47,3 +47,9 @@ test complaint {
   `print 1, "{r1"`               => "2: expected a closing brace"
   `print 1, "\q"`                => "2: a backslash goes before n, t, a quote, a backslash or an opening brace"
 }
+
+fn value_of(expression: Str) -> Operand { assemble("exit {expression}").code[0].operands[0] }
+
+test "the lowest number can be written in decimal" {
+  expect value_of("-9223372036854775808") == Operand { offset: Int.min_value() }
+}
