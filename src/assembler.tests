@@ -53,3 +53,10 @@ fn value_of(expression: Str) -> Operand { assemble("exit {expression}").code[0].
 test "the lowest number can be written in decimal" {
   expect value_of("-9223372036854775808") == Operand { offset: Int.min_value() }
 }
+
+test "any number that a job can print can be written in one" (drawn: Int) {
+  number = each(drawn, Int.min_value(), Int.max_value())
+  expect value_of("{number}") == Operand { offset: number }
+  expect value_of("{number} + r1") == Operand { register: 1, offset: number }
+  expect value_of("0x{u64.wrap(number).hex(1)}") == Operand { offset: number }
+}
