@@ -112,21 +112,21 @@ fn Line.read_value(edit self, names: Names) -> Operand {
   loop {
     word = @scanner.eat_word(word_bytes)
     first = word.get(0) else fail @error("expected a number or a name")
-    term = if first.is_digit() {
-      Operand { offset: parse_number(word) else fail @error("{word} isn't a 64-bit number") }
+    if first.is_digit() {
+      total += parse_number(word, is_negative) else fail @error("{word} isn't a 64-bit number")
     } else {
-      names.get(word) else fail @error("{word} isn't defined")
-    }
+      term = names.get(word) else fail @error("{word} isn't defined")
+      if term.register != zero_register {
+        if is_negative or register != zero_register {
+          fail @error("a value can only add one register")
+        }
 
-    if term.register != zero_register {
-      if is_negative or register != zero_register {
-        fail @error("a value can only add one register")
+        register = term.register
       }
 
-      register = term.register
+      total += signed(term.offset, is_negative)
     }
 
-    total += if is_negative { -i128(term.offset) } else { i128(term.offset) }
     is_negative = @scanner.eat_token("-")
     if not is_negative and not @scanner.eat_token("+") { break }
   }
@@ -134,9 +134,17 @@ fn Line.read_value(edit self, names: Names) -> Operand {
   Operand { register, offset: Int.of(total) else fail @error("the sum doesn't fit in 64 bits") }
 }
 
-fn parse_number(word: Str) -> Int? {
-  digits = word.strip_prefix("0x") else return word.parse_digits(10)
-  Int.wrap(try digits.bytes.parse_digits_u64(16))  // Hex gives all 64 bits, including the sign.
+// A decimal is read with its sign, since the lowest one doesn't fit without it. Hex gives all 64
+// bits, including the sign.
+fn parse_number(word: Str, is_negative: Bool) -> i128? {
+  digits = word.strip_prefix("0x")
+    else return i128(try if is_negative { "-{word}".to_int() } else { word.to_int() })
+
+  signed(Int.wrap(try digits.bytes.parse_digits_u64(16)), is_negative)
+}
+
+fn signed(value: Int, is_negative: Bool) -> i128 {
+  if is_negative { -i128(value) } else { value }
 }
 
 fn Line.read_text(edit self, names: Names) -> List<Piece> {

@@ -40,6 +40,8 @@ test complaint {
   "exit r1 + r2"                 => "2: a value can only add one register"
   "exit 1 - r2"                  => "2: a value can only add one register"
   "exit 9223372036854775808"     => "2: 9223372036854775808 isn't a 64-bit number"
+  "exit -9223372036854775809"    => "2: 9223372036854775809 isn't a 64-bit number"
+  "exit 1_000"                   => "2: 1_000 isn't a 64-bit number"
   "exit 9223372036854775807 + 1" => "2: the sum doesn't fit in 64 bits"
   `open r0, "a", erase`          => "2: expected read, write, append or update"
   `print 1, a`                   => "2: expected a text in double quotes"
