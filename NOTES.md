@@ -11,6 +11,12 @@
   take 35% to 95% longer.
 - It doesn't say what to keep if there's room for the new image but not its steps. Here the new image
   is kept, since it holds the work, and the command exits with 5. It could keep the old one instead.
+- It doesn't say whether images can come from strangers. Here they're trusted with memory: a made-up
+  one of 261 bytes took 1.4 GiB to restore, and could ask for more. A limit would also refuse the
+  images of real jobs that are that large.
+- It doesn't say how many mappings a process may have. Here there's no limit, but making them from
+  the top down takes time in their square: 1 s for 50,000, and 35 s for 200,000. Linux stops at
+  65,530. The choices are such a limit, or a tree that every load and store would have to search.
 
 ## Rules that must always hold
 1. Descriptors that shared a file position before the checkpoint share one afterward, and separate
@@ -24,6 +30,8 @@
    once the new one is in its place, and a failure after that has its own exit code.
 
 ## Other rules that a user would notice
+- A name begins with a letter. An instruction can use any name, but a definition only earlier ones.
+  A hex number gives all 64 bits, so 0xffffffffffffffff is -1, and a sum has to fit in 64 bits.
 - Opening a file to write creates it if it's missing, and never empties it. Files only grow, up to
   2^48 bytes, and `map` extends one to cover the mapping. They can't be removed, nor pages unmapped.
 - A pipe holds 64 KiB. A write waits until all of it fits, and a write with no reader is refused.
