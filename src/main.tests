@@ -91,6 +91,94 @@ test "the example gives the same results over several maintenance windows" with 
   })
 }
 
+// Freezes a job into the folder ck, and returns what it printed.
+fn freeze_source(source: Str, ticks: Int) -> Text {
+  write_file("a.job", source)
+  output_of_freeze("run a.job --freeze-after {ticks} --save ck")
+}
+
+fn output_of_freeze(command: Str) -> Text {
+  result = run_command(command)
+  expect result.exit_code == 0 and result.stderr.starts_with("ptc: froze ")
+  result.stdout
+}
+
+// A process shares a log with a descendant ten generations down.
+const far_job = `
+  open r1, "log", update
+  print r1, "ab"
+  fork r0
+  jeq r0, 0, down
+  timer 0, 1000, 0
+  await r0, 0
+  print r1, "cde"
+  wait r0, r2
+  exit 0
+  down: add r3, r3, 1
+  jeq r3, 10, last
+  fork r0
+  jeq r0, 0, down
+  close r1
+  wait r0, r2
+  exit 0
+  last: timer 0, 2000, 0
+  await r0, 0
+  tell r0, r1
+  print 1, "{r0}\n"
+  `
+
+test "processes that are far apart go on sharing a position" with scenarios {
+  with_tool(() => {
+    expect freeze_source(far_job, 500) == ""
+    expect run_command("restore ck") == CommandResult { stdout: "5\n" }
+  })
+}
+
+// The same over twelve generations, with a log that's open once to append and once to read.
+const two_modes_job = `
+  open r1, "log", append
+  open r4, "log", read
+  print r1, "abcdef"
+  read r0, r4, 0, 1
+  fork r0
+  jeq r0, 0, down
+  timer 0, 1000, 0
+  await r0, 0
+  print r1, "gh"
+  read r0, r4, 0, 2
+  wait r0, r2
+  tell r5, r1
+  tell r6, r4
+  print 1, "first {r5} {r6}\n"
+  exit 0
+  down: add r3, r3, 1
+  jeq r3, 12, last
+  fork r0
+  jeq r0, 0, down
+  close r1
+  close r4
+  wait r0, r2
+  exit 0
+  last: timer 0, 2000, 0
+  await r0, 0
+  read r0, r4, 0, 2
+  write r0, 1, 0, r0
+  write r7, r4, 0, 1
+  seek r1, 0
+  print r1, "i"
+  tell r5, r1
+  tell r6, r4
+  print 1, " last {r5} {r6} {r7}\n"
+  `
+
+test "processes that are far apart keep two opens of one file separate" with scenarios {
+  with_tool(() => {
+    expect freeze_source(two_modes_job, 500) == ""
+    expect output_of_freeze("restore ck --freeze-after 1000 --save ck") == ""
+    expect run_command("restore ck") == CommandResult { stdout: "de last 9 5 -1\nfirst 9 5\n" }
+  })
+}
+
 test "a damaged or missing image is refused" with scenarios {
   with_tool(() => {
     command = each("show ck", "restore ck")

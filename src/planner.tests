@@ -1,11 +1,13 @@
 import random
 import ./family { Pid }
-import ./files { Mode }
+import ./files { Mode, OpenFile }
 import ./freezer
 import ./helpers { image_after }
 import ./jobs { Job }
 import ./kernel { Kernel }
 import ./programs { Program }
+import ./restorer
+import ./snapshots { snapshot }
 
 // Leaves out the call that sets the registers, which every live process makes.
 fn calls_of(pid: Pid, source: Str) -> List<Call> {
@@ -109,9 +111,9 @@ fn image_of(machine: Kernel) -> Image { freezer.freeze(Job { program: Program {}
 
 fn expect_same_sharing(original: Kernel) {
   image = image_of(original)
-  var restored = Kernel {}
-  for step in plan(image) { step.perform(image, [], edit restored) }
+  restored = restorer.restore(image).machine
   expect sharing(restored) == sharing(original)
+  expect snapshot(restored) == snapshot(original)
   expect restored.tasks[1].descriptors.entries().is_empty()
   expect image_of(restored) == image
 }
@@ -123,6 +125,35 @@ test "descriptors share after a restoration just as they did before" (seed: u32)
   }
 
   expect_same_sharing(original)
+}
+
+// The open files on the disk that init lends.
+fn lent_disk_files(image: Image) -> List<OpenFile> {
+  tree = lineage.plan(image.processes.map(process => process.identity), image.next_pid)
+  lent = inheritance.plan(image, tree.nodes).lent.map(file => image.open_files[file])
+  lent.filter(file => file.target is :disk(_))
+}
+
+test "a disk file keeps its sharing, mode and position, however far apart its users are" {
+  (generations, mode, position) = (each(1, 8, 9, 20), each(Mode.all), each(0, 2, 6, 1 << 40))
+  var machine = Kernel.start_job()
+  _ = machine.write(2, machine.open(2, "log", :write), "abcdef")
+  machine.close(2, 3)
+
+  // Descriptors 3 and 4 are separate, though they look alike, and 5 shares with 3.
+  for _ in 0..2 { machine.seek(2, machine.open(2, "log", mode), position) }
+  machine.dup2(2, 3, 5)
+
+  var last: Pid = 2
+  for _ in 0..generations { last = machine.fork(last) }
+  for between in 3..last {
+    for descriptor in 3..=5 { machine.close(between, descriptor) }
+  }
+
+  // The last has one more of its own.
+  machine.seek(last, machine.open(last, "log", mode), position)
+  expect lent_disk_files(image_of(machine)).size == if generations > 8 { 2 } else { 0 }
+  expect_same_sharing(machine)
 }
 
 // How many descriptors the plan's spawns hand down, and how many the processes end up with.
@@ -142,13 +173,22 @@ test "a chain whose every link has a pipe to an orphan doesn't hand all the pipe
   expect kept == 4503 and inherited < 2 * kept
 }
 
+// There are few names and positions, so that separate open files often look alike.
+fn open_disk_file(edit machine: Kernel, pid: Pid, edit rng: random.Rng) {
+  descriptor = machine.open(pid, "f{rng.below(2)}", Mode.all[rng.below(4)]) catch :no_file {
+    return
+  }
+
+  machine.seek(pid, descriptor, rng.below(3))
+}
+
 // Mostly one long line of descent, with orphans and side branches, in which each process has only a
 // few descriptors.
 fn deep_family(edit rng: random.Rng, moves: Int) -> Kernel {
   session_length = 1 + rng.below(100)
   var machine = Kernel.start_job(), youngest: Pid = 2
   for _ in 0..moves {
-    match rng.below(9) {
+    match rng.below(10) {
       0 | 1 => youngest = machine.fork(youngest)
       2 => _ = machine.fork(youngest)
       3 | 4 => {
@@ -160,6 +200,7 @@ fn deep_family(edit rng: random.Rng, moves: Int) -> Kernel {
         machine.family.setsid(youngest) catch _ {}
       }
       6 => _ = machine.open(youngest, "/dev/console", :write)
+      7 => open_disk_file(edit machine, youngest, edit rng)
       else => _ = machine.write(youngest, machine.pipe(youngest).1, rng.bytes(2))
     }
 
@@ -180,4 +221,14 @@ test "however deep a family is, its plan is right, and is in proportion to its i
   image = image_of(machine)
   (inherited, kept) = inherited_and_kept(image)
   expect inherited + plan(image).size <= 10 * (kept + image.processes.size)
+}
+
+test "the deep families have disk files to lend, in every mode and at every position" {
+  var rng = random.new(0)
+  var lent = List<OpenFile>()
+  for _ in 0..5 {
+    lent.extend(lent_disk_files(image_of(deep_family(edit rng, 1500))))
+  }
+
+  expect Set.of(lent.map(file => (file.mode, file.position))).size == Mode.all.size * 3
 }
