@@ -12,11 +12,16 @@ import ./reports
 import ./restorer
 import ./timers { Time }
 
-// The only image that's saved is the one that was last frozen, and its file reads back exactly.
+// The only image that's saved is the one that was last taken, and its file reads back exactly.
 claim before save(_, image_file, _) {
-  last freezer.freeze returned image
+  last take_image returned image
     and images.decode(image_file) succeeds
     and images.decode(image_file) == image
+}
+
+// Nothing is removed or replaced for the sake of a file that can't be restored.
+claim before save(_, image_file, _) {
+  images.decode(image_file) returns image and restorer.restore(image) succeeds
 }
 
 claim never uses files except [
@@ -88,7 +93,7 @@ fn show(folder: Path) {
 }
 
 fn steps_of(image: Image) -> Text {
-  plan = planner.plan(image) catch _ { panic("a family that has existed has a plan") }
+  plan = planner.plan(image) catch _ { panic("an image that was restored has a plan") }
   reports.listing(image, plan)
 }
 
@@ -126,14 +131,32 @@ fn run(take job: Job, checkpoint: Checkpoint) {
   prepare_folder(folder.path()) catch error { fail Failure.write_failed("{error}") }
   if not run_until(edit job, job.machine.now + ticks) { fail Failure.nothing_to_freeze }
 
-  image = freezer.freeze(job)
-  if not image.is_consistent() {
-    fail Failure.write_failed("nothing was saved, because the image's parts don't fit together")
-  }
+  freeze_into(folder.path(), job)
+}
 
-  file = images.encode(image)
-  save(folder.path(), file, steps_of(image))
+fn freeze_into(folder: Path, take job: Job) {
+  file = images.encode(take_image(job))
+  image = try_restoring(file)
+  save(folder, file, steps_of(image))
   io.print_error("ptc: froze {reports.summary(image)} into {file.size.with_commas()} bytes")
+}
+
+// The job is dropped here, so that the trial's machine takes its place in memory.
+fn take_image(take job: Job) -> Image {
+  claim result == freezer.freeze(old job)
+
+  freezer.freeze(job)
+}
+
+// Does all that `restore` would with the file, short of running the job, and returns its image.
+fn try_restoring(image_file: [u8]) -> Image uses nothing {
+  image = images.decode(image_file) catch damage { fail failed_trial(damage.message) }
+  _ = restorer.restore(image) catch error { fail failed_trial(error.message()) }
+  image
+}
+
+fn failed_trial(reason: Str) -> Failure {
+  :write_failed("nothing was saved, because the new image can't be restored: {reason}")
 }
 
 // A folder that won't take an image should be found out before hours of work, and not after.

@@ -4,7 +4,8 @@ import server/scenarios {
   CommandResult, check_all_or_nothing, check_concurrent, main_host, read_file, read_file_bytes,
   run_command, write_file,
 }
-import ./helpers { image_after }
+import ./files { DiskFile }
+import ./helpers { image_after, start }
 
 const curves_job: [u8] = embed "../examples/curves.job"
 
@@ -349,6 +350,8 @@ test "if there's room for the image but not its steps, the command says that it 
   })
 }
 
+const trial_failed = "nothing was saved, because the new image can't be restored: "
+
 test "an image that wouldn't read back doesn't replace the old one" with scenarios {
   with_tool(() => {
     // This job has used up every id that an image allows, and is about to fork.
@@ -358,13 +361,79 @@ test "an image that wouldn't read back doesn't replace the old one" with scenari
     write_file("ck/checkpoint.img", file)
     write_file("ck/steps.txt", "old steps")
 
-    expect run_command("restore ck --freeze-after 50 --save ck") == CommandResult {
-      exit_code: 3,
-      stderr: "ptc: nothing was saved, because the image's parts don't fit together\n",
-    }
+    expect run_command("restore ck --freeze-after 50 --save ck")
+      == CommandResult { exit_code: 3, stderr: "ptc: {trial_failed}its parts don't fit together\n" }
 
     expect read_file_bytes("ck/checkpoint.img") == file and read_file("ck/steps.txt") == "old steps"
     expect run_command("restore ck") == CommandResult {}
+  })
+}
+
+// No job is known to get into these states, so the test makes them by hand.
+table Flaw        | reason: Str {
+  no_plan         | "process 3 can't have got into its session"
+  refused_step    | "step 2 was refused: it isn't a file on the disk"
+  rebuilt_wrongly | "the rebuilt job differs from it"
+}
+
+fn Flaw.job(self) -> Job {
+  var job = start(`print 1, "ran"`)
+  edit machine = job.machine
+  match self {
+    :no_plan => {
+      // This leaves an orphan that's older than its session.
+      machine.family.next_pid = 5
+      machine.spawn(2, 4, [])
+      machine.family.setsid(4)
+      machine.spawn(4, 3, [])
+      machine.exit(4, 0)
+    }
+    :refused_step => machine.files.disk.push(DiskFile { path: "/dev/console", size: 1 })
+    :rebuilt_wrongly => machine.files.disk.grow_by(2, DiskFile { path: "twin" })
+  }
+
+  job
+}
+
+test "an image that fails its trial isn't saved, and the reason is restore's" with scenarios {
+  with_tool(() => {
+    flaw = each(Flaw.all)
+    write_file("bad/checkpoint.img", images.encode(freezer.freeze(flaw.job())))
+    expect run_command("restore bad").stderr == "ptc: the image can't be restored: {flaw.reason}\n"
+
+    expect run_command("run short.job --freeze-after 2 --save ck").exit_code == 0
+    saved = (read_file_bytes("ck/checkpoint.img"), read_file("ck/steps.txt"))
+    main_host().run_function(() => {
+      expect freeze_into("ck", flaw.job()) fails :write_failed("{trial_failed}{flaw.reason}")
+    })
+
+    expect (read_file_bytes("ck/checkpoint.img"), read_file("ck/steps.txt")) == saved
+  })
+}
+
+test "the trial runs none of the job, and leaves no mark on what's saved" with scenarios {
+  with_tool(() => {
+    source = "print 1, \"before\"\nprint 1, \"after\"\nexit 9"
+    image = image_after(1, source)
+    file = images.encode(image)
+    write_file("a.job", source)
+    expect run_command("run a.job --freeze-after 1 --save ck") == CommandResult {
+      stdout: "before",
+      stderr: "ptc: froze 1 process, 1 open file, 0 pipes, 0 pages into {file.size} bytes\n",
+    }
+
+    expect read_file_bytes("ck/checkpoint.img") == file
+    expect read_file("ck/steps.txt") == steps_of(image)
+  })
+}
+
+test "a job that's stuck on the tick of its freeze passes its trial" with scenarios {
+  with_tool(() => {
+    expect freeze_source("print 1, \"once\\n\"\npipe r1, r2\nread r0, r1, 0, 1\n", 2) == "once\n"
+    expect run_command("restore ck") == CommandResult {
+      exit_code: 1,
+      stderr: "ptc: the job is stuck: all of its processes are waiting\n",
+    }
   })
 }
 
