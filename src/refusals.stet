@@ -1,4 +1,4 @@
-// The reasons for which the kernel refuses a system call.
+// The reasons for which the kernel refuses a system call, or a step of a restoration.
 
 pub table Refusal | message: Str {
   no_process      | "there's no such process"
@@ -14,4 +14,5 @@ pub table Refusal | message: Str {
   broken_pipe     | "the pipe has no reader"
   out_of_range    | "a number is out of range"
   already_mapped  | "those pages overlap another mapping"
+  off_plan        | "its result isn't the one that was planned"
 }

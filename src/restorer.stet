@@ -12,12 +12,13 @@ import ./processor
 import ./refusals { Refusal }
 import ./traps
 
-// An image that this program wrote gives none of these.
+// An image that this program saved gives none of these, since a save tries it first.
 pub type RestoreError =
   | impossible_family(Pid)
   | bad_page(Size)
   | refused(step: Size, Refusal)  // Steps are numbered from 1.
   | differs
+  | init_holds_files
 
 pub fn RestoreError.message(self) -> Text {
   match self {
@@ -25,6 +26,7 @@ pub fn RestoreError.message(self) -> Text {
     :bad_page(page) => "page {page} is malformed"
     :refused(step, refusal) => "step {step} was refused: {refusal.message}"
     :differs => "the rebuilt job differs from it"
+    :init_holds_files => "init still has a file open"
   }
 }
 
@@ -49,7 +51,7 @@ pub fn restore(image: Image) -> Job fails RestoreError {
 
   var job = Job { program: image.program, machine: rebuild(image) }
   if freezer.freeze(job) != image { fail RestoreError.differs }
-  if not job.machine.tasks[init_pid].descriptors.is_empty() { panic("init closes what it opens") }
+  if not job.machine.tasks[init_pid].descriptors.is_empty() { fail RestoreError.init_holds_files }
   job.machine.resume()
   job
 }

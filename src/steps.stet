@@ -55,18 +55,18 @@ pub fn Step.perform(self, image: Image, stored: [Frame], edit machine: Kernel) f
     :wait(child) => machine.family.wait_for(@pid, child)
     :set_next_pid(pid) => machine.family.next_pid = pid
     :open(file, mode, opened) => {
-      if machine.open(@pid, path_of(image, file), mode) != opened { mispredicted() }
+      if machine.open(@pid, path_of(image, file), mode) != opened { fail Refusal.off_plan }
     }
     :pipe(read_end, write_end) => {
-      if machine.pipe(@pid) != (read_end, write_end) { mispredicted() }
+      if machine.pipe(@pid) != (read_end, write_end) { fail Refusal.off_plan }
     }
     :refill(write_end, pipe) => {
-      if not machine.write(@pid, write_end, image.pipes[pipe]) { panic("a new pipe is empty") }
+      if not machine.write(@pid, write_end, image.pipes[pipe]) { fail Refusal.off_plan }
     }
     :seek(descriptor, position) => machine.seek(@pid, descriptor, position)
     :dup2(source, target) => machine.dup2(@pid, source, target)
     :dup_from(owner, source, opened) => {
-      if machine.dup_from(@pid, owner, source) != opened { mispredicted() }
+      if machine.dup_from(@pid, owner, source) != opened { fail Refusal.off_plan }
     }
     :close(descriptor) => machine.close(@pid, descriptor)
     :grow(descriptor, size) => machine.grow(@pid, descriptor, size)
@@ -80,10 +80,6 @@ pub fn Step.perform(self, image: Image, stored: [Frame], edit machine: Kernel) f
     :set_context(context) => machine.tasks[@pid].context = context.value
     :set_turn(turn) => machine.scheduler.turn = turn
   }
-}
-
-fn mispredicted() -> never {
-  panic("the planner's descriptor table is the same as the kernel's")
 }
 
 pub fn path_of(image: Image, file: Size?) -> Str {

@@ -107,7 +107,12 @@ test "a forged image is refused, or else restored exactly and safe to run" (seed
 
     forged.store_le32(4, crc.crc32(0, forged[8..]))
     image = images.decode(forged) catch _ { continue }
-    var restored = restorer.restore(image) catch _ { continue }
+    var restored = restorer.restore(image) catch error {
+      // Only a slip in the planner gives these, whatever the image.
+      expect error is not :refused(_, :off_plan) | :init_holds_files
+      continue
+    }
+
     expect freezer.freeze(restored) == image
     _ = advance(edit restored, 300)
   }
