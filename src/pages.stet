@@ -91,6 +91,7 @@ fn PageTable.unshare(edit self, edit memory: Frames, page: Int, shared: Frame) -
 
 // Shows these frames at consecutive pages, copy-on-write.
 pub fn PageTable.attach(edit self, edit memory: Frames, first_page: Int, frames: [Frame]) {
+  @frames.reserve(frames.size)  // A table that grew by doubling would be larger than the original.
   for offset, frame in frames {
     memory.users[frame] += 1
     if @frames.put(first_page + offset, frame) is some(replaced) { memory.release(replaced) }
