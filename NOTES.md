@@ -13,7 +13,13 @@ None.
 6. Whatever is shared is stored once.
 7. A damaged image is refused, and a failed save never costs me my previous image: that only goes
    once the new one is in its place, and a failure after that has its own exit code.
-8. A freeze never replaces my image with one that can't be restored.
+8. A freeze or a checkpoint never replaces my image with one that can't be restored.
+9. Once a checkpoint has been reported, however the command ends, even by SIGKILL, the folder
+   restores to that point or a later one, and nothing printed before the restored point is missing
+   from the output.
+10. Checkpoints, failed or saved, and signals never change what a job computes or prints, tick for
+    tick.
+11. Only one command at a time saves to a folder.
 
 ## Other rules that a user would notice
 - A name begins with a letter. An instruction can use any name, but a definition only earlier ones.
@@ -31,11 +37,27 @@ None.
 - A process that's killed, for a refused call or a bad division, address or jump, exits with 255,
   and the reason is printed on the console.
 - When every process is waiting and some wait for timers, the clock skips ahead, and the skipped
-  ticks count toward `--freeze-after`.
+  ticks count toward `--freeze-after` and `--every`.
 - A job that gets stuck on the very tick of its freeze is saved, and is reported when it's restored.
-- Restoring doesn't use up an image, and a job that ends or fails leaves its folder's old one alone.
-- The folder for `--save` is made, and refused if it can't take an image, before the job runs. A lack
-  of room is only found at the save.
+  One that gets stuck on the tick of a checkpoint is saved too, and then reported at once.
+- Restoring doesn't use up an image, and a job that ends or fails leaves its folder's last one alone.
+- The folder for `--save` is made and held, or refused if it's in use or can't take an image, after a
+  job's source is read but before an image is. A lack of room is only found at the save.
+- `--freeze-after` and `--every` each need `--save`, and take a whole number that fits in 64 bits,
+  alone for ticks or followed by `s`, `m` or `h`. `--every` has to be above 0.
+- A real `--freeze-after` counts from the command's start. If it runs out during a restoration or a
+  checkpoint, that finishes, and then the job is frozen.
+- `--every` in ticks falls due at each multiple of this command's ticks. In real time it counts from
+  when the job starts running, and then from the end of each attempt.
+- A checkpoint is left out if no instruction has taken a tick since the last attempt or the
+  command's start, or if it's due on the tick of the freeze or of the job's end.
+- A checkpoint whose trial or save fails is reported, and the job goes on with its exit code
+  unaffected. It isn't tried again until the next one is due.
+- With `--save`, SIGTERM, SIGINT and SIGHUP freeze the job within a second, and the exit code is 6.
+  One that comes during a restoration or a checkpoint waits for it, and one during a freeze is
+  dropped. Under nohup, SIGHUP is ignored.
+- Output is written out before each save, so a reader that has stalled holds up even a signal's
+  freeze. If it can't be written, the command exits with 3 and doesn't save.
 - Before a freeze removes or replaces anything, it restores the new image on a fresh machine, with
   every check that `restore` makes. This trial runs none of the job, prints nothing and can't be
   skipped, and it shouldn't add much to a freeze's peak memory.
