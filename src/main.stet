@@ -27,6 +27,7 @@ claim before save(_, image_file, _) {
 claim never uses files except [
   files.read,
   io.make_folders,
+  io.lock,
   io.Folder.open_to_edit,
   FileControl.check_write_access_in,
   save,
@@ -34,20 +35,20 @@ claim never uses files except [
 
 // Freezes a family of simulated processes into an image, and rebuilds it by system calls.
 type Command =
-  | run(job: cli.File, Checkpoint)  // start a job from its source
-  | restore(folder: cli.File, Checkpoint)  // rebuild a frozen job, and let it go on
-  | show(folder: cli.File)  // print what an image holds, and the steps that restore it
+  | run(job: cli.File, Options)         // start a job from its source
+  | restore(folder: cli.File, Options)  // rebuild a frozen job, and let it go on
+  | show(folder: cli.File)              // print what an image holds, and the steps that restore it
 
-data Checkpoint {
+data Options {
   freeze_after: TickCount?,  // freeze the job once it has run for this many more ticks
   save: cli.File?,           // the folder for its image and its restoration steps
-} where (freeze_after is none) == (save is none), "--freeze-after and --save go together"
+} where freeze_after is none or save is not none, "--freeze-after needs --save"
 
 type TickCount = Int where it >= 0, "can't be negative"
 
 Command is cli.Cli
 
-Checkpoint is cli.Cli {
+Options is cli.Cli {
   freeze_after as "--freeze-after TICKS", save as "--save FOLDER"
 }
 
@@ -75,6 +76,14 @@ fn load_job(path: Path) -> Job {
 fn load_image(folder: Path) -> Image {
   file = io.read(image_path(folder)) catch error { fail Failure.bad_input("{error}") }
   images.decode(file) catch damage { fail unusable(damage.message) }
+}
+
+// A mistyped name is refused before a folder is made for --save.
+fn check_exists(folder: Path) {
+  found = io.stat(folder) catch error { fail Failure.bad_input("{error}") }
+  if found is none {
+    fail Failure.bad_input("{io.error(image_path(folder), :missing)}")
+  }
 }
 
 fn unusable(reason: Str) -> Failure { :bad_input("the image can't be restored: {reason}") }
@@ -115,20 +124,19 @@ spec fn was_saved(path: Path) -> Bool {
   any io.save(saved, _, _) returned _ { saved == path }
 }
 
-fn run(take job: Job, checkpoint: Checkpoint) {
+fn run(take job: Job, options: Options) {
   // Success means that the image and its steps were written, and `write_failed` that neither was.
-  claim if succeeds and checkpoint.save is some(folder) {
+  claim if succeeds and options.freeze_after is not none and options.save is some(folder) {
     was_saved(image_path(folder.path())) and was_saved(steps_path(folder.path()))
   }
 
   claim if fails Failure.write_failed(_) { io.save never returned _ }
 
-  (some(ticks), some(folder)) = (checkpoint.freeze_after, checkpoint.save) else {
+  (some(ticks), some(folder)) = (options.freeze_after, options.save) else {
     _ = run_until(edit job, none)
     return
   }
 
-  prepare_folder(folder.path()) catch error { fail Failure.write_failed("{error}") }
   if not run_until(edit job, job.machine.now + ticks) { fail Failure.nothing_to_freeze }
 
   freeze_into(folder.path(), job)
@@ -159,9 +167,24 @@ fn failed_trial(reason: Str) -> Failure {
   :write_failed("nothing was saved, because the new image can't be restored: {reason}")
 }
 
+// Keeps other commands from saving to the folder, if there is one, until the result is dropped.
+fn hold_folder(options: Options) -> io.Lock? {
+  folder = (try options.save).path()
+  {
+    io.make_folders(folder)
+    lock = io.lock("{folder}/", wait: 0s) catch io.Error { reason: :busy, .. } {
+      fail Failure.write_failed("\"{folder}\" is in use by another command")
+    }
+
+    check_folder(folder)
+    lock
+  } catch io.Error(error) {
+    fail Failure.write_failed("{error}")
+  }
+}
+
 // A folder that won't take an image should be found out before hours of work, and not after.
-fn prepare_folder(folder: Path) {
-  io.make_folders(folder)
+fn check_folder(folder: Path) {
   _ = io.stat(image_path(folder))  // This refuses a link that leads out of the folder.
 
   // The full check would refuse any link, so for one of those it only asks about the folder.
@@ -185,9 +208,8 @@ fn save(folder: Path, image_file: [u8], listing: Str) {
         or any io.save(earlier, _, _) returned _ { earlier == image_path(folder) })
   }
 
-  claim never uses files except [files.read, io.lock, io.remove, io.save]
+  claim never uses files except [files.read, io.remove, io.save]
 
-  _lock = io.lock("{folder}/") catch error { fail Failure.write_failed("{error}") }
   io.remove(steps_path(folder)) catch error { fail Failure.write_failed("{error}") }
   io.save(image_path(folder), image_file) catch error {
     // A save syncs the folder after its rename, so it can fail with the new file in place.
@@ -210,8 +232,17 @@ fn may_hold(folder: Path, image_file: [u8]) -> Bool {
 
 fn perform(command: Command) {
   match command {
-    :run(source, checkpoint) => run(load_job(source.path()), checkpoint)
-    :restore(folder, checkpoint) => run(resume(folder.path()), checkpoint)
+    :run(source, options) => {
+      job = load_job(source.path())
+      _lock = hold_folder(options)
+      run(job, options)
+    }
+    :restore(folder, options) => {
+      // The image is only read under the lock, or another command could save a later one meanwhile.
+      check_exists(folder.path())
+      _lock = hold_folder(options)
+      run(resume(folder.path()), options)
+    }
     :show(folder) => show(folder.path())
   }
 }

@@ -242,7 +242,6 @@ test "bad options are refused before the job starts" with scenarios {
   with_tool(() => {
     (options, exit_code) = each(
       ("--freeze-after 5", 2),
-      ("--save ck", 2),
       ("--freeze-after -1 --save ck", 2),
       ("--freeze-after 900000 --save short.job", 3),
     )
@@ -440,6 +439,7 @@ test "a job that's stuck on the tick of its freeze passes its trial" with scenar
 table Concurrent | arguments: Str {
   save_early     | "run short.job --freeze-after 3 --save ck"
   save_late      | "run short.job --freeze-after 50 --save ck"
+  carry_on       | "restore ck --freeze-after 1 --save ck"
   show           | "show ck"
 }
 
@@ -449,6 +449,36 @@ test "two commands at once act as if one ran after the other" (
 ) with scenarios {
   with_tool(() => {
     expect run_command("run short.job --freeze-after 2 --save ck").exit_code == 0
-    check_concurrent(first.arguments, second.arguments)
+    check_concurrent(first.arguments, second.arguments, busy: ["is in use"])
+  })
+}
+
+test "with --save alone, a job runs to its end" with scenarios {
+  with_tool(() => {
+    expect run_command("run curves.job --save ck") == CommandResult { stdout: curves_output }
+    expect read_file_bytes("ck/checkpoint.img") is none
+  })
+}
+
+test "a mistyped name leaves no folder behind" with scenarios {
+  with_tool(() => {
+    command = each("run typo", "restore typo", "restore ck")
+    expect run_command("{command} --save ck").exit_code == 2
+    expect not main_host().edit_disk(disk => disk.is_folder("ck"))
+  })
+}
+
+test "a folder that's held refuses other writers, but not readers" with scenarios {
+  with_tool(() => {
+    expect run_command("run short.job --freeze-after 2 --save ck").exit_code == 0
+    _lock = main_host().run_function(() => io.lock("ck/"))
+    for command in ["run curves.job", "restore ck"] {
+      expect run_command("{command} --save ck")
+        == CommandResult { exit_code: 3, stderr: "ptc: \"ck\" is in use by another command\n" }
+    }
+
+    for command in ["show ck", "restore ck", "restore ck --freeze-after 1 --save other"] {
+      expect run_command(command).exit_code == 0
+    }
   })
 }
