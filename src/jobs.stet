@@ -16,7 +16,11 @@ const output_delay = 20_000
 // It's also handed over at the end of any turn that leaves this many bytes of it.
 const output_batch = 65_536
 
-pub data Job { program: Program, machine: Kernel }
+pub data Job {
+  program: Program,
+  machine: Kernel,
+  busy_ticks: Time = 0,  // those of this machine's ticks that instructions took
+}
 
 pub type Outcome =
   | ended(u8)  // Every process has exited. This is the first one's status.
@@ -24,6 +28,9 @@ pub type Outcome =
   | time_up
 
 pub fn Job.start(take program: Program) -> Job { Job { program, machine: Kernel.start_job() } }
+
+// No instruction can begin before this tick.
+pub fn Job.idle_until(self) -> Time { @machine.scheduler.idle_until(@machine.now) }
 
 // Runs until the job is over or the clock reaches `deadline`, passing on what it prints.
 pub fn Job.run<E>(edit self, deadline: Time?, print: fn([u8]) fails E) -> Outcome fails E {
@@ -52,6 +59,7 @@ fn Job.run_briefly(edit self, deadline: Time?) -> Outcome? {
     @run_process(turn.pid, started + budget)
     ticks = Int(@machine.now - started)
     @machine.scheduler.charge(turn, ticks)
+    @busy_ticks += ticks
     work += ticks
   }
 

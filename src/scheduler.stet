@@ -31,6 +31,11 @@ pub fn Scheduler.wake_at(edit self, time: Time, pid: Pid) {
 
 pub fn Scheduler.next_alarm(self) -> Time? { (try @sleepers.peek()).0 }
 
+// No process gets a turn before this.
+pub fn Scheduler.idle_until(self, now: Time) -> Time {
+  if @ready.is_empty() and @next_alarm() is some(alarm) { max(alarm, now) } else { now }
+}
+
 // Returns none if no process is ready.
 pub fn Scheduler.next_turn(edit self, now: Time) -> Turn? {
   while @sleepers.peek() is some((time, pid)) and time <= now {
