@@ -10,6 +10,7 @@ import ./jobs { Job }
 import ./planner
 import ./reports
 import ./restorer
+import ./schedules { Period, Schedule }
 import ./timers { Time }
 
 // The only image that's saved is the one that was last taken, and its file reads back exactly.
@@ -41,15 +42,18 @@ type Command =
 
 data Options {
   freeze_after: TickCount?,  // freeze the job once it has run for this many more ticks
+  period: Period?,           // save a checkpoint this often, and go on
   save: cli.File?,           // the folder for its image and its restoration steps
-} where freeze_after is none or save is not none, "--freeze-after needs --save"
+}
+  where freeze_after is none or save is not none, "--freeze-after needs --save",
+    period is none or save is not none, "--every needs --save"
 
 type TickCount = Int where it >= 0, "can't be negative"
 
 Command is cli.Cli
 
 Options is cli.Cli {
-  freeze_after as "--freeze-after TICKS", save as "--save FOLDER"
+  freeze_after as "--freeze-after TICKS", period as "--every TICKS", save as "--save FOLDER"
 }
 
 // The ways that a command can fail. Those that hold a text hold the message for the user.
@@ -59,6 +63,21 @@ type Failure =
   | write_failed(Text)  // The folder still has its old image.
   | nothing_to_freeze
   | save_unfinished(Text)  // The new image has replaced the old one, or may have.
+
+fn Failure.message(self) -> Str {
+  match self {
+    :job_failed(text) | :bad_input(text) | :write_failed(text) | :save_unfinished(text) => text
+    :nothing_to_freeze => "the job has finished, so there's nothing to freeze"
+  }
+}
+
+table Failure.exit_code(self) -> u8 {
+  :job_failed(_)      => 1
+  :bad_input(_)       => 2
+  :write_failed(_)    => 3
+  :nothing_to_freeze  => 4
+  :save_unfinished(_) => 5
+}
 
 fn image_path(folder: Path) -> Path { "{folder}/checkpoint.img" }
 
@@ -125,35 +144,68 @@ spec fn was_saved(path: Path) -> Bool {
 }
 
 fn run(take job: Job, options: Options) {
-  // Success means that the image and its steps were written, and `write_failed` that neither was.
+  // If a freeze was asked for, success means that it was saved.
   claim if succeeds and options.freeze_after is not none and options.save is some(folder) {
-    was_saved(image_path(folder.path())) and was_saved(steps_path(folder.path()))
+    freeze_into(folder.path()) returned _
   }
 
-  claim if fails Failure.write_failed(_) { io.save never returned _ }
-
-  (some(ticks), some(folder)) = (options.freeze_after, options.save) else {
+  folder = options.save else {
     _ = run_until(edit job, none)
     return
   }
 
-  if not run_until(edit job, job.machine.now + ticks) { fail Failure.nothing_to_freeze }
+  var schedule = Schedule.new(options.freeze_after, options.period), checkpoint_count = 0
+  while run_until(edit job, schedule.next_stop(job)) {
+    match schedule.due(job) else continue {
+      :freeze => return freeze_into(folder.path(), job)
+      :checkpoint => {
+        if try_checkpoint(folder.path(), job, checkpoint_count + 1) { checkpoint_count += 1 }
+        schedule.note_attempt(job)
+      }
+    }
+  }
 
-  freeze_into(folder.path(), job)
+  if options.freeze_after is not none { fail Failure.nothing_to_freeze }
 }
 
 fn freeze_into(folder: Path, take job: Job) {
-  file = images.encode(take_image(job))
-  image = try_restoring(file)
-  save(folder, file, steps_of(image))
-  io.print_error("ptc: froze {reports.summary(image)} into {file.size.with_commas()} bytes")
+  // Success means that the image and its steps were written, and `write_failed` that neither was.
+  claim if succeeds {
+    was_saved(image_path(folder)) and was_saved(steps_path(folder))
+  }
+
+  claim if fails Failure.write_failed(_) { io.save never returned _ }
+
+  image = take_image(job)
+  _ = take job  // The trial's machine takes its place in memory.
+  io.print_error("ptc: froze {try_and_save(folder, image)}")
 }
 
-// The job is dropped here, so that the trial's machine takes its place in memory.
-fn take_image(take job: Job) -> Image {
-  claim result == freezer.freeze(old job)
+// Reports how it went, and returns true if the checkpoint was saved.
+fn try_checkpoint(folder: Path, job: Job, number: Int) -> Bool {
+  tick = job.machine.now
+  summary = try_and_save(folder, take_image(job)) catch failure {
+    io.print_error("ptc: checkpoint failed at tick {tick}: {failure.message()}")
+    return false
+  }
+
+  io.print_error("ptc: checkpoint {number} at tick {tick}: {summary}")
+  true
+}
+
+fn take_image(job: Job) -> Image {
+  claim result == freezer.freeze(job)
 
   freezer.freeze(job)
+}
+
+// Returns a summary of what was saved.
+fn try_and_save(folder: Path, take image: Image) -> Text {
+  file = images.encode(image)
+  _ = take image  // The one that the trial reads back takes its place in memory.
+  tried = try_restoring(file)
+  save(folder, file, steps_of(tried))
+  "{reports.summary(tried)} into {file.size.with_commas()} bytes"
 }
 
 // Does all that `restore` would with the file, short of running the job, and returns its image.
@@ -247,20 +299,10 @@ fn perform(command: Command) {
   }
 }
 
-fn report(exit_code: u8, message: Str) -> u8 {
-  io.report(exit_code, "ptc: {system.unquoted_line(message)}")
-}
-
 fn main() -> u8 {
   command = cli.read<Command>("ptc") catch error { return cli.report(error) }
   perform(command) catch failure {
-    return match failure {
-      :job_failed(message) => report(1, message)
-      :bad_input(message) => report(2, message)
-      :write_failed(message) => report(3, message)
-      :nothing_to_freeze => report(4, "the job has finished, so there's nothing to freeze")
-      :save_unfinished(message) => report(5, message)
-    }
+    return io.report(failure.exit_code(), "ptc: {system.unquoted_line(failure.message())}")
   }
 
   0

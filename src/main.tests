@@ -2,7 +2,7 @@
 import file_details
 import server/scenarios {
   CommandResult, check_all_or_nothing, check_concurrent, main_host, read_file, read_file_bytes,
-  run_command, write_file,
+  run_command, start_command, write_file,
 }
 import ./files { DiskFile }
 import ./helpers { image_after, start }
@@ -243,6 +243,9 @@ test "bad options are refused before the job starts" with scenarios {
     (options, exit_code) = each(
       ("--freeze-after 5", 2),
       ("--freeze-after -1 --save ck", 2),
+      ("--every 5", 2),
+      ("--every 0 --save ck", 2),
+      ("--every -1 --save ck", 2),
       ("--freeze-after 900000 --save short.job", 3),
     )
     result = run_command("run curves.job {options}")
@@ -480,5 +483,183 @@ test "a folder that's held refuses other writers, but not readers" with scenario
     for command in ["show ck", "restore ck", "restore ck --freeze-after 1 --save other"] {
       expect run_command(command).exit_code == 0
     }
+  })
+}
+
+const pair_job = `
+  open r8, "log", write
+  pipe r1, r2
+  fork r0
+  jeq r0, 0, child
+  close r2
+  take: read r0, r1, 0, 8
+  jeq r0, 0, end
+  load r3, 0
+  print r8, "p"
+  tell r4, r8
+  print 1, "{r3} at {r4}\n"
+  jump take
+  end: wait r0, r5
+  rest: add r6, r6, 1
+  jlt r6, 2, rest
+  print 1, "done\n"
+  exit 0
+  child: timer 0, 45, 45
+  give: await r0, 0
+  add r3, r3, 1
+  mul r4, r3, r3
+  store 0, r4
+  print r8, "cc"
+  write r0, r2, 0, 8
+  jlt r3, 6, give
+  `
+
+const pair_output = "1 at 3\n4 at 6\n9 at 9\n16 at 12\n25 at 15\n36 at 18\ndone\n"
+
+fn expect_run(command: Str, exit_code: Int, output: Str, error_part: Str) {
+  result = run_command(command)
+  expect (result.exit_code, result.stdout) == (exit_code, output)
+  expect result.stderr.contains(error_part)
+}
+
+// How a message describes the image of a job at some tick.
+fn description(tick: Int, source: Str) -> Text {
+  image = image_after(tick, source)
+  "{reports.summary(image)} into {images.encode(image).size} bytes"
+}
+
+test "a job goes on after its checkpoints, and the last one stays" with scenarios {
+  with_tool(() => {
+    write_file("pair.job", pair_job)
+    expect run_command("run pair.job --every 100 --save ck") == CommandResult {
+      stdout: pair_output,
+      stderr: "ptc: checkpoint 1 at tick 100: {description(100, pair_job)}\n"
+        + "ptc: checkpoint 2 at tick 200: {description(200, pair_job)}\n",
+    }
+
+    expect description(200, pair_job).starts_with("2 processes")
+    expect read_file_bytes("ck/checkpoint.img") == images.encode(image_after(200, pair_job))
+    expect read_file("ck/steps.txt") == steps_of(image_after(200, pair_job))
+
+    command = "restore ck --every 20 --freeze-after 80 --save ck"
+    expect_run(command, 0, "25 at 15\n", "checkpoint 2 at tick 60:")
+    expect run_command("restore ck --save ck") == CommandResult { stdout: "36 at 18\ndone\n" }
+    expect_run(command, 4, "36 at 18\ndone\n", "nothing to freeze")
+  })
+}
+
+const sleep_job = `
+  print 1, "asleep\n"
+  timer 0, 1000000000000000, 0
+  await r0, 0
+  print 1, "awake\n"
+  spin: add r1, r1, 1
+  jlt r1, 600, spin
+  print 1, "{r1}\n"
+  exit 7
+  `
+
+test "a long wait has one checkpoint, and a job that fails keeps its last" with scenarios {
+  with_tool(() => {
+    write_file("sleep.job", sleep_job)
+    expect_run(
+      "run sleep.job --every 1000 --save ck",
+      1,
+      "asleep\nawake\n600\n",
+      "checkpoint 2 at tick 1000000000001000:",
+    )
+    expect_run("restore ck", 1, "600\n", "status 7")
+  })
+}
+
+test "a restored job that only waits has no checkpoint" with scenarios {
+  with_tool(() => {
+    expect freeze_source(sleep_job, 10) == "asleep\n"
+    expect output_of_freeze("restore ck --every 1 --freeze-after 1000000000000 --save ck") == ""
+  })
+}
+
+test "checkpoints that find the disk full don't harm the job or the old image" with scenarios {
+  with_tool(() => {
+    expect freeze_source(pair_job, 0) == ""
+    saved = read_file_bytes("ck/checkpoint.img")
+    main_host().edit_disk(disk => { disk.fullness = :full })
+    reason = "\"ck/checkpoint.img\": the disk is full"
+    expect run_command("restore ck --every 100 --save ck") == CommandResult {
+      stdout: pair_output,
+      stderr: "ptc: checkpoint failed at tick 100: {reason}\n"
+        + "ptc: checkpoint failed at tick 200: {reason}\n",
+    }
+
+    expect read_file_bytes("ck/checkpoint.img") == saved
+  })
+}
+
+test "a checkpoint that fails its trial is reported, and the job goes on" with scenarios {
+  with_tool(() => {
+    // This job has used up every id that an image allows, and is about to fork.
+    var image = image_after(0, short_job)
+    image.next_pid = 1 << 62
+    write_file("ck/checkpoint.img", images.encode(image))
+    expect run_command("restore ck --every 50 --save ck") == CommandResult {
+      stderr: "ptc: checkpoint failed at tick 50: {trial_failed}its parts don't fit together\n",
+    }
+
+    expect read_file_bytes("ck/checkpoint.img") == images.encode(image)
+  })
+}
+
+test "whichever call to the disk fails, only the saved checkpoints are counted" with scenarios {
+  with_tool(() => {
+    write_file("pair.job", pair_job)
+    var histories = Set<List<Text>>()
+    for good_calls in 0..1000 {
+      main_host().edit_disk(disk => { disk.failing_calls = [good_calls] })
+      result = run_command("run pair.job --every 100 --save ck")
+      has_met_fault = main_host().edit_disk(disk => replace(edit disk.failing_calls, []).is_empty())
+      if result.stdout != "" {
+        expect (result.exit_code, result.stdout) == (0, pair_output)
+        histories.add(result.stderr.lines().map(line => copy line.trim_prefix("ptc: ").cut(':').0))
+      }
+
+      if not has_met_fault { break }
+    }
+
+    expect histories == Set.of([
+      ["checkpoint failed at tick 100", "checkpoint 1 at tick 200"],
+      ["checkpoint 1 at tick 100", "checkpoint failed at tick 200"],
+      ["checkpoint 1 at tick 100", "checkpoint 2 at tick 200"],
+    ])
+  })
+}
+
+test "if output is lost, the command stops and saves no checkpoint" with scenarios {
+  with_tool(() => {
+    write_file("pair.job", pair_job)
+    process = start_command("run pair.job --every 100 --save ck")
+    process.close_output()
+    expect process.wait_for_exit(1m) == 3 and process.stderr().starts_with("ptc: output was lost")
+    expect read_file_bytes("ck/checkpoint.img") is none
+  })
+}
+
+test "after any crash, the folder has the last checkpoint reported or a later one" with scenarios {
+  with_tool(() => {
+    expect freeze_source(pair_job, 0) == ""
+    crashed = simulate(() => run_command("restore ck --every 100 --save ck"))
+    main_host().power_loss()
+
+    saved = read_file_bytes("ck/checkpoint.img")
+    ticks = [0, 100, 200]
+    tick = ticks.first_where(tick => saved == images.encode(image_after(tick, pair_job)))
+      else panic("the image is of none of the checkpoints")
+    for later in ticks.filter(other => other > tick) {
+      expect not crashed.stderr.contains("tick {later}: {description(later, pair_job)}")
+    }
+
+    // The two outputs may overlap, but they leave no gap.
+    rest = run_command("restore ck --save ck")
+    expect rest.exit_code == 0 and pair_output.ends_with(rest.stdout)
+    expect crashed.stdout.starts_with(pair_output.trim_suffix(rest.stdout))
   })
 }
