@@ -16,6 +16,12 @@ const output_delay = 20_000
 // It's also handed over at the end of any turn that leaves this many bytes of it.
 const output_batch = 65_536
 
+// A job can be paused after this much effort. It's counted in plain instructions, and a system call
+// counts as many. A fork or an exit takes time in proportion to its process's size.
+const pause_effort = 20_000
+const call_effort = 50
+const fork_or_exit_effort = 5_000
+
 pub data Job {
   program: Program,
   machine: Kernel,
@@ -34,16 +40,42 @@ pub fn Job.idle_until(self) -> Time { @machine.scheduler.idle_until(@machine.now
 
 // Runs until the job is over or the clock reaches `deadline`, passing on what it prints.
 pub fn Job.run<E>(edit self, deadline: Time?, print: fn([u8]) fails E) -> Outcome fails E {
+  @run_or_pause(deadline, print, _ => false)
+}
+
+// Like `run`, but the time is also up once `should_pause` says so. That's asked before the first
+// instruction and then many times a second, but never of a job that has ended.
+pub fn Job.run_or_pause<E>(
+  edit self,
+  deadline: Time?,
+  print: fn([u8]) fails E,
+  should_pause: fn(Job) -> Bool,
+) -> Outcome fails E {
+  var printed_at = @busy_ticks
   loop {
-    outcome = @run_briefly(deadline)
-    if not @machine.files.console.is_empty() { print(replace(edit @machine.files.console, [])) }
+    outcome: Outcome? = if not @has_ended() and should_pause(self) {
+      :time_up
+    } else {
+      @run_briefly(deadline)
+    }
+
+    edit console = @machine.files.console
+    if outcome is not none
+        or @busy_ticks - printed_at >= output_delay
+        or console.size >= output_batch {
+      if not console.is_empty() { print(replace(edit console, [])) }
+      printed_at = @busy_ticks
+    }
+
     if outcome is some(last) { return last }
   }
 }
 
+fn Job.has_ended(self) -> Bool { @machine.tasks.size <= 1 }  // Init never exits.
+
 fn Job.run_briefly(edit self, deadline: Time?) -> Outcome? {
-  var work = 0
-  while work < output_delay and @machine.files.console.size < output_batch {
+  var effort = 0
+  while effort < pause_effort and @machine.files.console.size < output_batch {
     turn = @machine.scheduler.next_turn(@machine.now) else {
       alarm = @machine.scheduler.next_alarm() else return @final_outcome(deadline)
       @machine.now = min(alarm, deadline else alarm)
@@ -56,11 +88,11 @@ fn Job.run_briefly(edit self, deadline: Time?) -> Outcome? {
     if budget <= 0 { return :time_up }
 
     started = @machine.now
-    @run_process(turn.pid, started + budget)
+    @run_process(turn.pid, started + budget, edit effort)
     ticks = Int(@machine.now - started)
     @machine.scheduler.charge(turn, ticks)
     @busy_ticks += ticks
-    work += ticks
+    effort += ticks
   }
 
   none
@@ -69,16 +101,17 @@ fn Job.run_briefly(edit self, deadline: Time?) -> Outcome? {
 // A job is never found to be stuck at its deadline. Its processes make no tries then, and whether
 // they're already known to be waiting depends on whether it was restored.
 fn Job.final_outcome(self, deadline: Time?) -> Outcome {
-  if @machine.tasks.size > 1 {
+  if not @has_ended() {
     return if @machine.now == deadline { :time_up } else { :stuck }
   }
 
   :ended(@machine.family.identity(first_pid).exit_status else panic("only init is left"))
 }
 
-// Runs one process until it waits or exits, or the clock reaches `end`.
-fn Job.run_process(edit self, pid: Pid, end: Time) {
-  while @machine.now < end {
+// Runs one process until it waits or exits, the clock reaches `end`, or it's time for a pause. It
+// adds the effort of its system calls to `effort`.
+fn Job.run_process(edit self, pid: Pid, end: Time, edit effort: Int) {
+  while @machine.now < end and effort < pause_effort {
     (ticks, stop) = processor.compute(
       @program.code,
       edit @machine.tasks[pid],
@@ -87,6 +120,7 @@ fn Job.run_process(edit self, pid: Pid, end: Time) {
       Int(end - @machine.now),
     )
     @machine.now += ticks
+    task_count = @machine.tasks.size
     progress: traps.Progress = match stop {
       :out_of_time => return
       :end_of_code => @end_process(pid, 0)
@@ -96,6 +130,7 @@ fn Job.run_process(edit self, pid: Pid, end: Time) {
       }
     }
 
+    effort += if @machine.tasks.size == task_count { call_effort } else { fork_or_exit_effort }
     for woken in replace(edit @machine.files.woken, []) { @machine.scheduler.wake(woken) }
     if progress == :must_wait { @machine.scheduler.suspend(pid) } else { @machine.now += 1 }
     if progress != :done { return }

@@ -1,4 +1,5 @@
 import ./helpers { advance, start }
+import ./random_jobs { random_job }
 
 fn result_of(source: Str) -> (Text, Outcome) {
   var job = start(source)
@@ -70,4 +71,41 @@ test "whatever its writes' size, output comes whole, in pieces of at most 8 MiB"
   size = 65_536 >> (shift % 17)
   pieces = output_pieces(size, 200 + Int(count))
   expect pieces.sum() == size * (200 + Int(count)) and pieces.all(piece => piece <= 8 << 20)
+}
+
+// Pauses a job at its second chance, which is the first after it has run, and returns the tick.
+fn first_pause(source: Str) -> Time {
+  var job = start(source)
+  expect job.run_or_pause(none, _ => {}, paused => paused.busy_ticks > 0) == :time_up
+  job.machine.now
+}
+
+test first_pause {
+  "spin: jump spin"                      => 20_000
+  "again: write r0, 1, 0, 1; jump again" => 771  // seven turns of 2,600, and 36 more calls
+  "again: fork r0; jne r0, 0, again"     => 7
+}
+
+test "a job that's paused at once runs nothing, and one that has ended isn't paused" {
+  var job = start("fork r0; fork r0; exit 3")
+  expect job.run_or_pause(none, _ => {}, _ => true) == :time_up and job.machine.now == 0
+
+  var lone = start("again: add r0, r0, 1; jlt r0, 9999, again; set r0, 0; exit 3")
+  expect lone.run_or_pause(none, _ => {}, paused => paused.busy_ticks > 0) == :ended(3)
+  expect lone.machine.now == pause_effort
+}
+
+test "a random job that's paused at every chance prints the same, tick for tick" (seed: u32) {
+  set_time_limit(120s)
+  var paused = start(random_job(seed)), steady = start(random_job(seed))
+  loop {
+    from = paused.machine.now
+    var printed = List<u8>()
+    outcome =
+      paused.run_or_pause(5000, bytes => printed.extend(bytes), job => job.machine.now > from)
+    var expected = ""
+    while steady.machine.now < paused.machine.now { expected.add(advance(edit steady, 1).0) }
+    expect printed.utf8_lossy() == expected
+    if outcome != :time_up or paused.machine.now == 5000 { return }
+  }
 }
