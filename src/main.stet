@@ -10,8 +10,7 @@ import ./jobs { Job }
 import ./planner
 import ./reports
 import ./restorer
-import ./schedules { Period, Schedule }
-import ./timers { Time }
+import ./schedules { Period, Schedule, Span }
 
 // The only image that's saved is the one that was last taken, and its file reads back exactly.
 claim before save(_, image_file, _) {
@@ -41,19 +40,17 @@ type Command =
   | show(folder: cli.File)              // print what an image holds, and the steps that restore it
 
 data Options {
-  freeze_after: TickCount?,  // freeze the job once it has run for this many more ticks
-  period: Period?,           // save a checkpoint this often, and go on
-  save: cli.File?,           // the folder for its image and its restoration steps
+  freeze_after: Span?,  // freeze the job after this many ticks, or a time such as 30s, 10m or 6h
+  period: Period?,      // save a checkpoint this often, in ticks or time, and go on
+  save: cli.File?,      // the folder for its image and its restoration steps
 }
   where freeze_after is none or save is not none, "--freeze-after needs --save",
     period is none or save is not none, "--every needs --save"
 
-type TickCount = Int where it >= 0, "can't be negative"
-
 Command is cli.Cli
 
 Options is cli.Cli {
-  freeze_after as "--freeze-after TICKS", period as "--every TICKS", save as "--save FOLDER"
+  freeze_after as "--freeze-after SPAN", period as "--every SPAN", save as "--save FOLDER"
 }
 
 // The ways that a command can fail. Those that hold a text hold the message for the user.
@@ -129,9 +126,9 @@ fn print(bytes: [u8]) {
   io.write_stdout(bytes) catch error { fail Failure.write_failed("output was lost: {error}") }
 }
 
-// Returns true if the job reached the deadline, and false if it succeeded before then.
-fn run_until(edit job: Job, deadline: Time?) -> Bool {
-  match job.run(deadline, print) {
+// Returns true if the job has more to do, and false if it has succeeded.
+fn is_unfinished(outcome: jobs.Outcome) -> Bool {
+  match outcome {
     :time_up => true
     :ended(0) => false
     :ended(status) => fail Failure.job_failed("the job exited with status {status}")
@@ -143,29 +140,36 @@ spec fn was_saved(path: Path) -> Bool {
   any io.save(saved, _, _) returned _ { saved == path }
 }
 
-fn run(take job: Job, options: Options) {
+fn run(take job: Job, options: Options, started: MonotonicTime) {
   // If a freeze was asked for, success means that it was saved.
   claim if succeeds and options.freeze_after is not none and options.save is some(folder) {
     freeze_into(folder.path()) returned _
   }
 
   folder = options.save else {
-    _ = run_until(edit job, none)
+    _ = is_unfinished(job.run(none, print))
     return
   }
 
-  var schedule = Schedule.new(options.freeze_after, options.period), checkpoint_count = 0
-  while run_until(edit job, schedule.next_stop(job)) {
-    match schedule.due(job) else continue {
+  var schedule = Schedule.new(options.freeze_after, options.period, started, Clock.monotonic())
+  var checkpoint_count = 0
+  while run_to_next_stop(edit job, schedule) {
+    match schedule.due(job, Clock.monotonic()) else continue {
       :freeze => return freeze_into(folder.path(), job)
       :checkpoint => {
         if try_checkpoint(folder.path(), job, checkpoint_count + 1) { checkpoint_count += 1 }
-        schedule.note_attempt(job)
+        schedule.note_attempt(job, Clock.monotonic())
       }
     }
   }
 
   if options.freeze_after is not none { fail Failure.nothing_to_freeze }
+}
+
+fn run_to_next_stop(edit job: Job, schedule: Schedule) -> Bool {
+  is_unfinished(job.run_or_pause(schedule.next_stop(job), print, running => {
+    schedule.due(running, Clock.monotonic()) is not none
+  }))
 }
 
 fn freeze_into(folder: Path, take job: Job) {
@@ -283,17 +287,18 @@ fn may_hold(folder: Path, image_file: [u8]) -> Bool {
 }
 
 fn perform(command: Command) {
+  started = Clock.monotonic()
   match command {
     :run(source, options) => {
       job = load_job(source.path())
       _lock = hold_folder(options)
-      run(job, options)
+      run(job, options, started)
     }
     :restore(folder, options) => {
       // The image is only read under the lock, or another command could save a later one meanwhile.
       check_exists(folder.path())
       _lock = hold_folder(options)
-      run(resume(folder.path()), options)
+      run(resume(folder.path()), options, started)
     }
     :show(folder) => show(folder.path())
   }

@@ -568,7 +568,11 @@ test "a long wait has one checkpoint, and a job that fails keeps its last" with 
       "asleep\nawake\n600\n",
       "checkpoint 2 at tick 1000000000001000:",
     )
-    expect_run("restore ck", 1, "600\n", "status 7")
+    expect run_command("restore ck --every 10m --freeze-after 6h --save ck") == CommandResult {
+      exit_code: 1,
+      stdout: "600\n",
+      stderr: "ptc: the job exited with status 7\n",
+    }
   })
 }
 
@@ -661,5 +665,33 @@ test "after any crash, the folder has the last checkpoint reported or a later on
     rest = run_command("restore ck --save ck")
     expect rest.exit_code == 0 and pair_output.ends_with(rest.stdout)
     expect crashed.stdout.starts_with(pair_output.trim_suffix(rest.stdout))
+  })
+}
+
+const spin_job = `
+  print 1, "start\n"
+  spin: add r1, r1, 1
+  jump spin
+  `
+
+test "a bad span, or one with nowhere to save, is refused by name" with scenarios {
+  with_tool(() => {
+    expect freeze_source(spin_job, 0) == ""
+    (options, message) = each(
+      ("--every 0s --save ck", "--every: has to be above 0"),
+      ("--every 10m", "--every needs --save"),
+      ("--freeze-after 6h", "--freeze-after needs --save"),
+      ("--every 1.5s --save ck", "--every {Span.misfit}"),
+      ("--freeze-after 1h30m --save ck", "--freeze-after {Span.misfit}"),
+    )
+    expect_run("{each("run a.job", "restore ck")} {options}", 2, "", message)
+  })
+}
+
+test "a freeze after no time runs nothing" with scenarios {
+  with_tool(() => {
+    write_file("spin.job", spin_job)
+    expect output_of_freeze("run spin.job --freeze-after 0s --every 1s --save ck") == ""
+    expect read_file_bytes("ck/checkpoint.img") == images.encode(image_after(0, spin_job))
   })
 }

@@ -5,22 +5,24 @@ import ./random_jobs { random_job }
 data History { checkpoints: List<Time> = [], printed: Text = "", outcome: Outcome = :time_up }
 
 // Runs a job from stop to stop, as the command does.
-fn scheduled(source: Str, freeze_after: Ticks, every: Period) -> History {
-  var job = start(source), schedule = Schedule.new(freeze_after, every), history = History {}
+fn scheduled(source: Str, freeze_after: Ticks, every: Ticks) -> History {
+  now = Clock.monotonic()
+  var schedule = Schedule.new(:ticks(freeze_after), :ticks(every), now, now)
+  var job = start(source), history = History {}
   loop {
     history.outcome =
       job.run(schedule.next_stop(job), bytes => history.printed.add(bytes.utf8_lossy()))
     if history.outcome != :time_up { return history }
-    save = schedule.due(job) else continue
+    save = schedule.due(job, now) else continue
     if save == :freeze { return history }
     history.checkpoints.push(job.machine.now)
-    schedule.note_attempt(job)
+    schedule.note_attempt(job, now)
   }
 }
 
 // Follows the rules one tick at a time. An instruction took a tick if it changed some process's
 // place in the code or ended one, so this needs a job with no instruction that jumps to itself.
-fn tick_by_tick(source: Str, freeze_after: Ticks, every: Period) -> History {
+fn tick_by_tick(source: Str, freeze_after: Ticks, every: Ticks) -> History {
   var job = start(source), history = History {}, has_worked = false
   for tick in 1..=freeze_after {
     before = places(job)
@@ -61,7 +63,7 @@ test "a sleeper has the checkpoints of a plain model, whichever tick it wakes on
   expect scheduled(source, freeze_after, every) == tick_by_tick(source, freeze_after, every)
 }
 
-fn checkpoints(source: Str, freeze_after: Ticks, every: Period) -> List<Time> {
+fn checkpoints(source: Str, freeze_after: Ticks, every: Ticks) -> List<Time> {
   scheduled(source, freeze_after, every).checkpoints
 }
 
@@ -77,4 +79,40 @@ test checkpoints {
 test "a long wait takes no time, even with a checkpoint due at every tick" {
   expect checkpoints("timer 0, 1000000000000000, 0; await r0, 0", Int.max_value(), 1)
     == [1, 1_000_000_000_000_001]
+}
+
+fn span_of(text: Str) -> Span? { Span.read(text) }
+
+test span_of {
+  "0"                    => :ticks(0)
+  "500"                  => :ticks(500)
+  "30s"                  => :real(30s)
+  "10m"                  => :real(600s)
+  "6h"                   => :real(21_600s)
+  "9223372036854775807"  => :ticks(Int.max_value())
+  "9223372036854775807h" => :real(1_152_921_504_606_846_976us)  // 36,000 years
+}
+
+test "nothing else is a span" {
+  text = each("", "s", "-1", "-1s", "1.5s", "5ms", "1h30m", "1d", "5S", "5 s", " 5", "1e3", "1_000")
+  expect span_of(text) is none
+}
+
+test "a real period counts from the job's start, and a real freeze from the command's" {
+  began = Clock.monotonic()
+  var schedule = Schedule.new(:real(1h), :real(10m), began, began + 5m)
+  var job = start("spin: jump spin")
+  expect schedule.next_stop(job) is none and schedule.due(job, began + 20m) is none
+
+  _ = advance(edit job, 1)
+  expect schedule.due(job, began + 15m - 1us) is none
+  expect schedule.due(job, began + 15m) == :checkpoint
+
+  // An attempt that's longer than the period still leaves the job a whole one.
+  schedule.note_attempt(job, began + 40m)
+  expect schedule.due(job, began + 50m) is none
+  _ = advance(edit job, 1)
+  expect schedule.due(job, began + 50m - 1us) is none
+  expect schedule.due(job, began + 1h - 1us) == :checkpoint
+  expect schedule.due(job, began + 1h) == :freeze
 }

@@ -39,6 +39,17 @@ expect_exit 3 sh -c '"$PROGRAM" restore window --freeze-after 200000 --save wind
 expect_text err 'output was lost'
 cmp old.img window/checkpoint.img
 
+# A job that makes no system calls is still saved by the real clock.
+cat > spin.job <<'EOF'
+print 1, "start\n"
+spin: add r1, r1, 1
+jump spin
+EOF
+expect_exit 0 "$PROGRAM" run spin.job --every 1s --freeze-after 3s --save ck
+echo start | diff - out
+expect_text err 'checkpoint 1 at tick'
+expect_text err 'froze 1 process'
+
 expect_exit 2 "$PROGRAM" run missing
 expect_text err 'no such file or folder'
 
