@@ -1,8 +1,10 @@
 // The command line. This is the only module that reaches real files.
 import cli
 import io
+import sockets { SignalQueue }
 import system
-import unix { FileControl }
+import tasks
+import unix { FileControl, SignalKind }
 import ./assembler
 import ./freezer
 import ./images { Image }
@@ -51,6 +53,13 @@ Command is cli.Cli
 
 Options is cli.Cli {
   freeze_after as "--freeze-after SPAN", period as "--every SPAN", save as "--save FOLDER"
+}
+
+const freezing_signals: [SignalKind] = [:term, :int, :hup]
+
+table Success      | exit_code: u8 {
+  as_asked         | 0
+  frozen_by_signal | 6
 }
 
 // The ways that a command can fail. Those that hold a text hold the message for the user.
@@ -140,36 +149,41 @@ spec fn was_saved(path: Path) -> Bool {
   any io.save(saved, _, _) returned _ { saved == path }
 }
 
-fn run(take job: Job, options: Options, started: MonotonicTime) {
-  // If a freeze was asked for, success means that it was saved.
-  claim if succeeds and options.freeze_after is not none and options.save is some(folder) {
-    freeze_into(folder.path()) returned _
+fn run(take job: Job, options: Options, started: MonotonicTime, signals: SignalQueue) -> Success {
+  // If a freeze was asked for, by an option or by a signal, success means that it was saved.
+  claim if succeeds and options.save is some(folder) {
+    freeze_into(folder.path()) returned _ or (options.freeze_after is none and result == :as_asked)
   }
 
   folder = options.save else {
     _ = is_unfinished(job.run(none, print))
-    return
+    return :as_asked
   }
 
   var schedule = Schedule.new(options.freeze_after, options.period, started, Clock.monotonic())
-  var checkpoint_count = 0
-  while run_to_next_stop(edit job, schedule) {
-    match schedule.due(job, Clock.monotonic()) else continue {
-      :freeze => return freeze_into(folder.path(), job)
-      :checkpoint => {
-        if try_checkpoint(folder.path(), job, checkpoint_count + 1) { checkpoint_count += 1 }
-        schedule.note_attempt(job, Clock.monotonic())
-      }
+  var checkpoint_count = 0, is_signaled = false
+  loop {
+    // Signals are only read here, so one that comes during a restoration or a save waits for it.
+    outcome = job.run_or_pause(schedule.next_stop(job), print, running => {
+      is_signaled = signals.next(wait: 0s) is not none
+      is_signaled or schedule.due(running, Clock.monotonic()) is not none
+    })
+
+    if not is_unfinished(outcome) { break }
+    due = schedule.due(job, Clock.monotonic())
+    if is_signaled or due == :freeze {
+      freeze_into(folder.path(), job)
+      return if is_signaled { :frozen_by_signal } else { :as_asked }
+    }
+
+    if due == :checkpoint {
+      if try_checkpoint(folder.path(), job, checkpoint_count + 1) { checkpoint_count += 1 }
+      schedule.note_attempt(job, Clock.monotonic())
     }
   }
 
   if options.freeze_after is not none { fail Failure.nothing_to_freeze }
-}
-
-fn run_to_next_stop(edit job: Job, schedule: Schedule) -> Bool {
-  is_unfinished(job.run_or_pause(schedule.next_stop(job), print, running => {
-    schedule.due(running, Clock.monotonic()) is not none
-  }))
+  :as_asked
 }
 
 fn freeze_into(folder: Path, take job: Job) {
@@ -286,29 +300,46 @@ fn may_hold(folder: Path, image_file: [u8]) -> Bool {
   found == image_file
 }
 
-fn perform(command: Command) {
+fn perform(command: Command, signals: SignalQueue) -> Success {
   started = Clock.monotonic()
   match command {
     :run(source, options) => {
       job = load_job(source.path())
       _lock = hold_folder(options)
-      run(job, options, started)
+      run(job, options, started, signals)
     }
     :restore(folder, options) => {
       // The image is only read under the lock, or another command could save a later one meanwhile.
       check_exists(folder.path())
       _lock = hold_folder(options)
-      run(resume(folder.path()), options, started)
+      run(resume(folder.path()), options, started, signals)
     }
-    :show(folder) => show(folder.path())
+    :show(folder) => {
+      show(folder.path())
+      :as_asked
+    }
   }
+}
+
+fn Command.may_save(self) -> Bool {
+  match self {
+    :run(_, options) | :restore(_, options) => options.save is not none
+    :show(_) => false
+  }
+}
+
+fn exit_code_of(command: Command, signals: SignalQueue) -> u8 {
+  success = perform(command, signals) catch failure {
+    return io.report(failure.exit_code(), "ptc: {system.unquoted_line(failure.message())}")
+  }
+
+  success.exit_code
 }
 
 fn main() -> u8 {
   command = cli.read<Command>("ptc") catch error { return cli.report(error) }
-  perform(command) catch failure {
-    return io.report(failure.exit_code(), "ptc: {system.unquoted_line(failure.message())}")
-  }
+  caught: [SignalKind] = if command.may_save() { freezing_signals } else { [] }
 
-  0
+  // It quits while signals are still caught, so that a late one can't replace the exit code.
+  sockets.receive_signals(caught, signals => tasks.quit(exit_code_of(command, signals)))
 }

@@ -2,7 +2,7 @@
 import file_details
 import server/scenarios {
   CommandResult, check_all_or_nothing, check_concurrent, main_host, read_file, read_file_bytes,
-  run_command, start_command, write_file,
+  run_command, start_command, wait, write_file,
 }
 import ./files { DiskFile }
 import ./helpers { image_after, start }
@@ -693,5 +693,75 @@ test "a freeze after no time runs nothing" with scenarios {
     write_file("spin.job", spin_job)
     expect output_of_freeze("run spin.job --freeze-after 0s --every 1s --save ck") == ""
     expect read_file_bytes("ck/checkpoint.img") == images.encode(image_after(0, spin_job))
+  })
+}
+
+fn start_spinning(options: Str) -> scenarios.HostProcess {
+  write_file("spin.job", spin_job)
+  process = start_command("run spin.job {options}")
+  wait(50ms)
+  expect process.stdout() == "start\n" and process.exit_code() is none
+  process
+}
+
+test "a signal freezes a job that makes no system calls" with scenarios {
+  with_tool(() => {
+    process = start_spinning(each("--save ck", "--save ck --every 1h --freeze-after 6h"))
+    process.signal(each(:term, :int, :hup))
+    expect process.wait_for_exit(1s) == 6 and process.stderr().starts_with("ptc: froze 1 process")
+    expect output_of_freeze("restore ck --freeze-after 100 --save ck") == ""
+  })
+}
+
+test "a signal's freeze that can't be saved has the code of any other" with scenarios {
+  with_tool(() => {
+    process = start_spinning("--save ck")
+    image_size = images.encode(image_after(1_000_000, spin_job)).size
+    (room, exit_code) = each((image_size - 10, 3), (image_size + 10, 5))
+    main_host().edit_disk(disk => { disk.max_file_size = room })
+    process.signal(:term)
+    expect process.wait_for_exit(1s) == exit_code
+  })
+}
+
+test "a running command holds its folder, and one that's killed leaves it free" with scenarios {
+  with_tool(() => {
+    process = start_spinning("--save ck")
+    for command in ["run curves.job --save ck", "restore ck --save ./ck/"] {
+      expect_run(command, 3, "", "is in use")
+    }
+
+    process.signal(:kill)
+    expect process.wait_for_exit(1s) is not none
+    expect output_of_freeze("run short.job --freeze-after 2 --save ck") == ""
+  })
+}
+
+test "wherever signals stop a job, its outputs add up to the same" with scenarios {
+  with_tool(() => {
+    var process = start_command("run curves.job --every 70000 --save ck"), printed = "", freezes = 0
+    loop {
+      wait(freezes * 1ms + 3ms)  // The first signals come during a restoration, before any work.
+      process.signal(:term)
+      exit_code = process.wait_for_exit(1m)
+      printed.add(process.stdout())
+      if exit_code == 0 { break }
+      expect exit_code == 6
+      freezes += 1
+      process = start_command("restore ck --every 70000 --save ck")
+    }
+
+    expect printed == curves_output and freezes > 1
+  })
+}
+
+test "a job that makes no system calls is saved by the real clock" with scenarios {
+  with_tool(() => {
+    write_file("spin.job", spin_job)
+    result = run_command("run spin.job --every 1s --freeze-after 3s --save ck")
+    expect (result.exit_code, result.stdout) == (0, "start\n")
+    [first, second, last] = result.stderr.lines() else panic("{result.stderr}")
+    expect first.starts_with("ptc: checkpoint 1 at tick ")
+    expect second.starts_with("ptc: checkpoint 2 at tick ") and last.starts_with("ptc: froze ")
   })
 }
