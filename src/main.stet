@@ -30,6 +30,7 @@ claim never uses files except [
   files.read,
   io.make_folders,
   io.lock,
+  io.sync,
   io.Folder.open_to_edit,
   FileControl.check_write_access_in,
   save,
@@ -132,8 +133,21 @@ fn steps_of(image: Image) -> Text {
 }
 
 fn print(bytes: [u8]) {
-  io.write_stdout(bytes) catch error { fail Failure.write_failed("output was lost: {error}") }
+  io.write_stdout(bytes) catch error { fail lost_output(error) }
 }
+
+// If the output goes to a file, a power cut mustn't leave it behind the image. A file that this
+// user can't open again, or whose disk can't sync it, is no reason to give up a save.
+fn sync_output() {
+  output: Path = "/dev/stdout"
+  found = io.stat(output) catch _ { return }
+  if found?.kind != :file { return }
+  io.sync(output) catch error {
+    if error.reason is not :denied | :unsupported | :invalid { fail lost_output(error) }
+  }
+}
+
+fn lost_output(error: io.Error) -> Failure { :write_failed("output was lost: {error}") }
 
 // Returns true if the job has more to do, and false if it has succeeded.
 fn is_unfinished(outcome: jobs.Outcome) -> Bool {
@@ -171,15 +185,15 @@ fn run(take job: Job, options: Options, started: MonotonicTime, signals: SignalQ
 
     if not is_unfinished(outcome) { break }
     due = schedule.due(job, Clock.monotonic())
+    if not is_signaled and due is none { continue }
+    sync_output()
     if is_signaled or due == :freeze {
       freeze_into(folder.path(), job)
       return if is_signaled { :frozen_by_signal } else { :as_asked }
     }
 
-    if due == :checkpoint {
-      if try_checkpoint(folder.path(), job, checkpoint_count + 1) { checkpoint_count += 1 }
-      schedule.note_attempt(job, Clock.monotonic())
-    }
+    if try_checkpoint(folder.path(), job, checkpoint_count + 1) { checkpoint_count += 1 }
+    schedule.note_attempt(job, Clock.monotonic())
   }
 
   if options.freeze_after is not none { fail Failure.nothing_to_freeze }

@@ -765,3 +765,37 @@ test "a job that makes no system calls is saved by the real clock" with scenario
     expect second.starts_with("ptc: checkpoint 2 at tick ") and last.starts_with("ptc: froze ")
   })
 }
+
+// The scene's standard output isn't a file, so this one stands in for it.
+fn redirect_output(contents: Str) {
+  main_host().run_function(() => {
+    io.make_folders("/dev")
+    file_details.make_symlink("/here/log", "/dev/stdout")
+    io.sync_parent("/dev/stdout")
+    io.open_to_write("log").add(contents)
+  })
+}
+
+test "output that goes to a file is on the disk before an image is" with scenarios {
+  with_tool(() => {
+    redirect_output("printed")
+    options = each("--every 50", "--freeze-after 50")
+    expect run_command("run short.job {options} --save ck").exit_code == 0
+    main_host().edit_disk(disk => disk.restart(each(0..8)))
+    expect read_file("log") == "printed"
+  })
+}
+
+test "if that file can't be synced, the command stops and saves nothing" with scenarios {
+  with_tool(() => {
+    expect run_command("run short.job --freeze-after 2 --save ck").exit_code == 0
+    saved = read_file_bytes("ck/checkpoint.img")
+    redirect_output("printed")
+    write_file("spin.job", spin_job)
+    process = start_command("run spin.job --every 1s --save ck")
+    wait(50ms)
+    main_host().edit_disk(disk => { disk.failing_syncs = 1 })
+    expect process.wait_for_exit(2s) == 3 and process.stderr().starts_with("ptc: output was lost")
+    expect read_file_bytes("ck/checkpoint.img") == saved
+  })
+}
