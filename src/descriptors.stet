@@ -31,6 +31,8 @@ pub fn Table.entries(self) -> List<Entry> {
   @files.iter().map((descriptor, file) => Entry { descriptor, file })
 }
 
+pub fn Table.size(self) -> Int { @files.size }
+
 pub fn Table.is_empty(self) -> Bool { @files.is_empty() }
 
 pub fn Table.file(self, descriptor: Int) -> Int? { @files.get(descriptor) }

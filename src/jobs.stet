@@ -17,10 +17,9 @@ const output_delay = 20_000
 const output_batch = 65_536
 
 // A job can be paused after this much effort. It's counted in plain instructions, and a system call
-// counts as many. A fork or an exit takes time in proportion to its process's size.
+// counts as many. A fork or an exit also counts its process's size, since that's what takes time.
 const pause_effort = 20_000
 const call_effort = 50
-const fork_or_exit_effort = 5_000
 
 pub data Job {
   program: Program,
@@ -112,15 +111,16 @@ fn Job.final_outcome(self, deadline: Time?) -> Outcome {
 // adds the effort of its system calls to `effort`.
 fn Job.run_process(edit self, pid: Pid, end: Time, edit effort: Int) {
   while @machine.now < end and effort < pause_effort {
+    edit task = @machine.tasks[pid]
     (ticks, stop) = processor.compute(
       @program.code,
-      edit @machine.tasks[pid],
+      edit task,
       edit @machine.memory,
       edit @machine.files.disk,
       Int(end - @machine.now),
     )
     @machine.now += ticks
-    task_count = @machine.tasks.size
+    (task_size, task_count) = (task.size(), @machine.tasks.size)
     progress: traps.Progress = match stop {
       :out_of_time => return
       :end_of_code => @end_process(pid, 0)
@@ -130,7 +130,7 @@ fn Job.run_process(edit self, pid: Pid, end: Time, edit effort: Int) {
       }
     }
 
-    effort += if @machine.tasks.size == task_count { call_effort } else { fork_or_exit_effort }
+    effort += call_effort + if @machine.tasks.size == task_count { 0 } else { task_size }
     for woken in replace(edit @machine.files.woken, []) { @machine.scheduler.wake(woken) }
     if progress == :must_wait { @machine.scheduler.suspend(pid) } else { @machine.now += 1 }
     if progress != :done { return }

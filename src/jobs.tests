@@ -83,7 +83,25 @@ fn first_pause(source: Str) -> Time {
 test first_pause {
   "spin: jump spin"                      => 20_000
   "again: write r0, 1, 0, 1; jump again" => 771  // seven turns of 2,600, and 36 more calls
-  "again: fork r0; jne r0, 0, again"     => 7
+}
+
+test "a large process can be paused after each fork and each exit" {
+  var job = start(`
+    again: dup2 1, r1 + 3; add r1, r1, 1; jlt r1, 20000, again
+    fork r0; fork r0; exit 0
+    `)
+  _ = advance(edit job, 60_000)
+  var task_counts = List<Int>()
+  _ = job.run_or_pause(
+    none,
+    _ => {},
+    running => {
+      task_counts.push(running.machine.tasks.size - 1)
+      false
+    },
+  )
+
+  expect task_counts == [1, 2, 3, 2, 3, 2, 1]
 }
 
 test "a job that's paused at once runs nothing, and one that has ended isn't paused" {

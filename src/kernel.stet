@@ -25,6 +25,11 @@ pub data Task {
   waits_for_child: Bool = false,
 }
 
+// The number of pages, mappings and descriptors that a fork has to copy, and an exit to drop.
+pub fn Task.size(self) -> Int {
+  @space.private.frames.size + @space.mappings.size + @descriptors.size()
+}
+
 pub data Kernel {
   family: Family = Family.new(),
   tasks: Map<Pid, Task> = Map.of_pairs([(init_pid, Task {})]),
