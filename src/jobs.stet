@@ -50,6 +50,8 @@ pub fn Job.run_or_pause<E>(
   print: fn([u8]) fails E,
   should_pause: fn(Job) -> Bool,
 ) -> Outcome fails E {
+  claim if succeeds { @machine.files.console.is_empty() }
+
   var printed_at = @busy_ticks
   loop {
     outcome: Outcome? = if not @has_ended() and should_pause(self) {

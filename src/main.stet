@@ -26,6 +26,15 @@ claim before save(_, image_file, _) {
   images.decode(image_file) returns image and restorer.restore(image) succeeds
 }
 
+// No image is taken while the job has output to hand over, nor saved once any has been lost.
+claim before take_image(job) { job.machine.files.console.is_empty() }
+claim before save(_, _, _) { io.write_stdout never failed and sync_output never failed }
+
+// Only a command that got a folder's lock saves to it.
+claim before save(folder, _, _) {
+  any io.lock(locked, _, _) returned _ { locked == lock_path(folder) }
+}
+
 claim never uses files except [
   files.read,
   io.make_folders,
@@ -89,6 +98,8 @@ table Failure.exit_code(self) -> u8 {
 fn image_path(folder: Path) -> Path { "{folder}/checkpoint.img" }
 
 fn steps_path(folder: Path) -> Path { "{folder}/steps.txt" }
+
+fn lock_path(folder: Path) -> Path { "{folder}/" }
 
 fn load_job(path: Path) -> Job {
   source = io.read_text(path) catch error { fail Failure.bad_input("{error}") }
@@ -215,6 +226,13 @@ fn freeze_into(folder: Path, take job: Job) {
 
 // Reports how it went, and returns true if the checkpoint was saved.
 fn try_checkpoint(folder: Path, job: Job, number: Int) -> Bool {
+  claim if result {
+    was_saved(image_path(folder)) and was_saved(steps_path(folder))
+  }
+
+  // A checkpoint that fails can't stop the job.
+  claim succeeds
+
   tick = job.machine.now
   summary = try_and_save(folder, take_image(job)) catch failure {
     io.print_error("ptc: checkpoint failed at tick {tick}: {failure.message()}")
@@ -256,7 +274,7 @@ fn hold_folder(options: Options) -> io.Lock? {
   folder = (try options.save).path()
   {
     io.make_folders(folder)
-    lock = io.lock("{folder}/", wait: 0s) catch io.Error { reason: :busy, .. } {
+    lock = io.lock(lock_path(folder), wait: 0s) catch io.Error { reason: :busy, .. } {
       fail Failure.write_failed("\"{folder}\" is in use by another command")
     }
 

@@ -62,6 +62,13 @@ pub fn Schedule.new(
 
 // A freeze takes the place of a checkpoint that's due with it.
 pub fn Schedule.due(self, job: Job, now: MonotonicTime) -> Save? {
+  claim if @freeze_after is some(:ticks(count)) {
+    (result == :freeze) == (job.machine.now >= count)
+  }
+
+  claim if @freeze_after is none { result != :freeze }
+  claim if result == :checkpoint { job.busy_ticks > @attempted_work }
+
   if @is_freeze_due(job, now) { return :freeze }
   if @has_new_work(job) and @has_period_ended(job, now) { :checkpoint } else { none }
 }
@@ -84,6 +91,17 @@ fn Schedule.has_new_work(self, job: Job) -> Bool { job.busy_ticks > @attempted_w
 
 // The next tick at which the job has to stop, since a save may be due.
 pub fn Schedule.next_stop(self, job: Job) -> Time? {
+  // A job is never carried past its freeze, and checkpoints never keep it from moving on.
+  claim if @freeze_after is some(:ticks(count)) { result is some(tick) and tick <= count }
+  claim if result is some(tick) {
+    tick > job.machine.now or (@freeze_after is some(:ticks(count)) and tick == count)
+  }
+
+  // Work that hasn't been saved waits for no more than one period.
+  claim if @period is some(:ticks(period)) and job.busy_ticks > @attempted_work {
+    result is some(tick) and tick <= job.machine.now + period
+  }
+
   var stop: Time? = none
   if @freeze_after is some(:ticks(count)) { stop = count }
   some(:ticks(period)) = @period else return stop
