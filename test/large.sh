@@ -1,6 +1,6 @@
 #!/bin/sh
-# Freezes and restores large jobs of several shapes with the built program, $PROGRAM. Each job sets
-# up its state, sleeps through the checkpoint, and then prints what it finds.
+# Checkpoints, freezes and restores large jobs of several shapes with the built program, $PROGRAM.
+# Each job sets up its state, sleeps through the checkpoint, and then prints what it finds.
 set -eu
 
 sleep_through_checkpoint='timer 0, 2000000000, 0
@@ -10,6 +10,8 @@ await r0, 0'
 check() {
   cat > "$1.job"
   "$PROGRAM" run "$1.job" > expected
+  "$PROGRAM" run "$1.job" --every 1500000000 --save "$1" 2> report | cmp expected -
+  grep -q '^ptc: checkpoint 1 at tick 1500000000: ' report
   "$PROGRAM" run "$1.job" --freeze-after 1000000000 --save "$1" > actual
   "$PROGRAM" restore "$1" >> actual
   test -s expected
