@@ -1,7 +1,10 @@
 # Notes
 
 ## Open questions about the spec
-None.
+- Is a job that gets stuck on the very tick of a checkpoint at its "end"? I took it that it isn't, as
+  with a freeze, so that checkpoint is saved.
+- A signal's save should begin within a second, but output has to be written before it. If the
+  reader has stalled, both can't hold. Rule 9 wins, so the freeze waits for the reader.
 
 ## Rules that must always hold
 1. Descriptors that shared a file position before the checkpoint share one afterward, and separate
@@ -43,26 +46,19 @@ None.
 - Restoring doesn't use up an image, and a job that ends or fails leaves its folder's last one alone.
 - The folder for `--save` is made and held, or refused if it's in use or can't take an image, after a
   job's source is read but before an image is. A lack of room is only found at the save.
-- `--freeze-after` and `--every` each need `--save`, and take a whole number that fits in 64 bits,
-  alone for ticks or followed by `s`, `m` or `h`. `--every` has to be above 0.
-- A real `--freeze-after` counts from the command's start. If it runs out during a restoration or a
-  checkpoint, that finishes, and then the job is frozen.
-- `--every` in ticks falls due at each multiple of this command's ticks. In real time it counts from
-  when the job starts running, and then from the end of each attempt.
-- A checkpoint is left out if no instruction has taken a tick since the last attempt or the
-  command's start, or if it's due on the tick of the freeze or of the job's end.
-- A checkpoint whose trial or save fails is reported, and the job goes on with its exit code
-  unaffected. It isn't tried again until the next one is due.
-- With `--save`, SIGTERM, SIGINT and SIGHUP freeze the job within a second, and the exit code is 6.
-  One that comes during a restoration or a checkpoint waits for it, and one during a freeze is
-  dropped. Under nohup, SIGHUP is ignored.
-- Output is written out before each save, so a reader that has stalled holds up even a signal's
-  freeze. If it can't be written, the command exits with 3 and doesn't save.
-- Before a freeze removes or replaces anything, it restores the new image on a fresh machine, with
+- A span's number has to fit in 64 bits, and `--freeze-after 0s` freezes a job before it runs.
+- If a real `--freeze-after` runs out during a restoration or a checkpoint, that finishes, and then
+  the job is frozen. If a signal came meanwhile too, the exit code is 6.
+- A signal during a checkpoint is followed by a whole freeze, though the job hasn't moved.
+- A checkpoint that fails isn't tried again until the next is due. Like a freeze that fails, it may
+  leave the last image without its `steps.txt`.
+- If a file that takes the output fails to sync, the output counts as lost, and the exit code is 3.
+  If it can't be opened again, or its disk can't sync, the save goes ahead.
+- Before a save removes or replaces anything, it restores the new image on a fresh machine, with
   every check that `restore` makes. This trial runs none of the job, prints nothing and can't be
   skipped, and it shouldn't add much to a freeze's peak memory.
-- If the trial fails, as it does for an image that wouldn't read back or has no plan, the command
-  exits with 3 and gives the reason that `restore` would. The old image and its steps stay.
-- If there's room for the new image but not its steps, the image is kept, and the exit code is 5.
+- If a freeze's trial fails, as it does for an image that wouldn't read back or has no plan, the
+  command exits with 3 and gives the reason that `restore` would. The old image and its steps stay.
+- If there's room for a freeze's image but not its steps, the image is kept, and the exit code is 5.
 - A save that's interrupted may leave an image with no `steps.txt`, but never with another image's.
   `show` prints the steps again.
