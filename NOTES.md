@@ -46,6 +46,8 @@
 - Restoring doesn't use up an image, and a job that ends or fails leaves its folder's last one alone.
 - The folder for `--save` is made and held, or refused if it's in use or can't take an image, after a
   job's source is read but before an image is. A lack of room is only found at the save.
+- If the folder is removed or replaced while a command runs, a save fails unless there's a new one
+  that no other command holds. The new one is only held during each save.
 - A span's number has to fit in 64 bits, and `--freeze-after 0s` freezes a job before it runs.
 - If a real `--freeze-after` runs out during a restoration or a checkpoint, that finishes, and then
   the job is frozen. If a signal came meanwhile too, the exit code is 6.

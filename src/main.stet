@@ -65,6 +65,9 @@ Options is cli.Cli {
   freeze_after as "--freeze-after SPAN", period as "--every SPAN", save as "--save FOLDER"
 }
 
+// The folder for --save. No other command can save there until this is dropped.
+type HeldFolder { path: Path, lock: io.Lock, identity: io.Stat }
+
 const freezing_signals: [SignalKind] = [:term, :int, :hup]
 
 table Success      | exit_code: u8 {
@@ -174,13 +177,20 @@ spec fn was_saved(path: Path) -> Bool {
   any io.save(saved, _, _) returned _ { saved == path }
 }
 
-fn run(take job: Job, options: Options, started: MonotonicTime, signals: SignalQueue) -> Success {
+fn run(
+  take job: Job,
+  held: HeldFolder?,
+  options: Options,
+  started: MonotonicTime,
+  signals: SignalQueue,
+) -> Success {
   // If a freeze was asked for, by an option or by a signal, success means that it was saved.
-  claim if succeeds and options.save is some(folder) {
-    freeze_into(folder.path()) returned _ or (options.freeze_after is none and result == :as_asked)
+  claim if succeeds and held is some(folder) {
+    (any freeze_into(used, _) returned _ { used.path == folder.path })
+      or (options.freeze_after is none and result == :as_asked)
   }
 
-  folder = options.save else {
+  folder = held else {
     _ = is_unfinished(job.run(none, print))
     return :as_asked
   }
@@ -199,11 +209,11 @@ fn run(take job: Job, options: Options, started: MonotonicTime, signals: SignalQ
     if not is_signaled and due is none { continue }
     sync_output()
     if is_signaled or due == :freeze {
-      freeze_into(folder.path(), job)
+      freeze_into(folder, job)
       return if is_signaled { :frozen_by_signal } else { :as_asked }
     }
 
-    if try_checkpoint(folder.path(), job, checkpoint_count + 1) { checkpoint_count += 1 }
+    if try_checkpoint(folder, job, checkpoint_count + 1) { checkpoint_count += 1 }
     schedule.note_attempt(job, Clock.monotonic())
   }
 
@@ -211,10 +221,10 @@ fn run(take job: Job, options: Options, started: MonotonicTime, signals: SignalQ
   :as_asked
 }
 
-fn freeze_into(folder: Path, take job: Job) {
+fn freeze_into(folder: HeldFolder, take job: Job) {
   // Success means that the image and its steps were written, and `write_failed` that neither was.
   claim if succeeds {
-    was_saved(image_path(folder)) and was_saved(steps_path(folder))
+    was_saved(image_path(folder.path)) and was_saved(steps_path(folder.path))
   }
 
   claim if fails Failure.write_failed(_) { io.save never returned _ }
@@ -225,9 +235,9 @@ fn freeze_into(folder: Path, take job: Job) {
 }
 
 // Reports how it went, and returns true if the checkpoint was saved.
-fn try_checkpoint(folder: Path, job: Job, number: Int) -> Bool {
+fn try_checkpoint(folder: HeldFolder, job: Job, number: Int) -> Bool {
   claim if result {
-    was_saved(image_path(folder)) and was_saved(steps_path(folder))
+    was_saved(image_path(folder.path)) and was_saved(steps_path(folder.path))
   }
 
   // A checkpoint that fails can't stop the job.
@@ -250,11 +260,12 @@ fn take_image(job: Job) -> Image {
 }
 
 // Returns a summary of what was saved.
-fn try_and_save(folder: Path, take image: Image) -> Text {
+fn try_and_save(folder: HeldFolder, take image: Image) -> Text {
   file = images.encode(image)
   _ = take image  // The one that the trial reads back takes its place in memory.
   tried = try_restoring(file)
-  save(folder, file, steps_of(tried))
+  _lock = lock_if_replaced(folder) catch io.Error(error) { fail Failure.write_failed("{error}") }
+  save(folder.path, file, steps_of(tried))
   "{reports.summary(tried)} into {file.size.with_commas()} bytes"
 }
 
@@ -269,20 +280,33 @@ fn failed_trial(reason: Str) -> Failure {
   :write_failed("nothing was saved, because the new image can't be restored: {reason}")
 }
 
-// Keeps other commands from saving to the folder, if there is one, until the result is dropped.
-fn hold_folder(options: Options) -> io.Lock? {
-  folder = (try options.save).path()
-  {
-    io.make_folders(folder)
-    lock = io.lock(lock_path(folder), wait: 0s) catch io.Error { reason: :busy, .. } {
-      fail Failure.write_failed("\"{folder}\" is in use by another command")
-    }
+// Returns none if the command doesn't save.
+fn hold_folder(options: Options) -> HeldFolder? {
+  claim if succeeds and options.save is some(named) {
+    result is some(held) and held.path == named.path()
+  }
 
-    check_folder(folder)
-    lock
+  path = (try options.save).path()
+  {
+    io.make_folders(path)
+    lock = lock_folder(path)
+    check_folder(path)
+    HeldFolder { path, lock, identity: io.stat(path) else fail io.error(path, :missing) }
   } catch io.Error(error) {
     fail Failure.write_failed("{error}")
   }
+}
+
+fn lock_folder(folder: Path) -> io.Lock {
+  io.lock(lock_path(folder), wait: 0s) catch io.Error { reason: :busy, .. } {
+    fail Failure.write_failed("\"{folder}\" is in use by another command")
+  }
+}
+
+// If the folder was removed and made again, the new one may be another command's.
+fn lock_if_replaced(folder: HeldFolder) -> io.Lock? {
+  if io.stat(folder.path) is some(found) and found.is_same_file(folder.identity) { return none }
+  lock_folder(folder.path)
 }
 
 // A folder that won't take an image should be found out before hours of work, and not after.
@@ -337,14 +361,13 @@ fn perform(command: Command, signals: SignalQueue) -> Success {
   match command {
     :run(source, options) => {
       job = load_job(source.path())
-      _lock = hold_folder(options)
-      run(job, options, started, signals)
+      run(job, hold_folder(options), options, started, signals)
     }
     :restore(folder, options) => {
       // The image is only read under the lock, or another command could save a later one meanwhile.
       check_exists(folder.path())
-      _lock = hold_folder(options)
-      run(resume(folder.path()), options, started, signals)
+      held = hold_folder(options)
+      run(resume(folder.path()), held, options, started, signals)
     }
     :show(folder) => {
       show(folder.path())

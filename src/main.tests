@@ -406,7 +406,9 @@ test "an image that fails its trial isn't saved, and the reason is restore's" wi
     expect run_command("run short.job --freeze-after 2 --save ck").exit_code == 0
     saved = (read_file_bytes("ck/checkpoint.img"), read_file("ck/steps.txt"))
     main_host().run_function(() => {
-      expect freeze_into("ck", flaw.job()) fails :write_failed("{trial_failed}{flaw.reason}")
+      identity = io.stat("ck") else panic("it was just saved to")
+      folder = HeldFolder { path: "ck", lock: lock_folder("ck"), identity }
+      expect freeze_into(folder, flaw.job()) fails :write_failed("{trial_failed}{flaw.reason}")
     })
 
     expect (read_file_bytes("ck/checkpoint.img"), read_file("ck/steps.txt")) == saved
@@ -734,6 +736,21 @@ test "a running command holds its folder, and one that's killed leaves it free" 
     process.signal(:kill)
     expect process.wait_for_exit(1s) is not none
     expect output_of_freeze("run short.job --freeze-after 2 --save ck") == ""
+  })
+}
+
+test "a folder that's replaced is only saved to while no other command holds it" with scenarios {
+  with_tool(() => {
+    first = start_spinning("--every 1s --save ck")
+    main_host().run_function(() => io.remove_tree("ck"))
+    second = start_spinning("--save ck")
+    wait(1s)
+    expect first.stderr().starts_with("ptc: checkpoint failed at tick ")
+    expect first.stderr().contains("is in use") and read_file_bytes("ck/checkpoint.img") is none
+
+    second.signal(:kill)
+    first.signal(:term)
+    expect first.wait_for_exit(1s) == 6
   })
 }
 
