@@ -1,10 +1,12 @@
 # Notes
 
 ## Open questions about the spec
-- Is a job that gets stuck on the very tick of a checkpoint at its "end"? I took it that it isn't, as
-  with a freeze, so that checkpoint is saved.
-- A signal's save should begin within a second, but output has to be written before it. If the
-  reader has stalled, both can't hold. Rule 9 wins, so the freeze waits for the reader.
+- What if a job has a file named `checkpoint.img`, and the folder for `--export` holds an image? The
+  ticket says to replace any file, but that would break rules 7 and 9. So the image stays, the job's
+  file isn't exported, and the exit code is 3. A job's `steps.txt` does replace the image's steps,
+  since `show` prints them again.
+- Should a folder for `--export` that exists but can't be written be refused before the job runs? I
+  took it that it should, like one that can't be made, since the results would be lost otherwise.
 
 ## Rules that must always hold
 1. Descriptors that shared a file position before the checkpoint share one afterward, and separate
@@ -23,6 +25,10 @@
 10. Checkpoints, failed or saved, and signals never change what a job computes or prints, tick for
     tick.
 11. Only one command at a time saves to a folder.
+12. An exported file has exactly the bytes that the job left in it, however often the job was frozen
+    and restored.
+13. An export never leaves a half-written file under a job's file name, and writes nothing outside
+    its folder.
 
 ## Other rules that a user would notice
 - A name begins with a letter. An instruction can use any name, but a definition only earlier ones.
@@ -51,6 +57,7 @@
 - A span's number has to fit in 64 bits, and `--freeze-after 0s` freezes a job before it runs.
 - If a real `--freeze-after` runs out during a restoration or a checkpoint, that finishes, and then
   the job is frozen. If a signal came meanwhile too, the exit code is 6.
+- If the output's reader has stalled, a signal's freeze waits for it, however long that takes.
 - A signal during a checkpoint is followed by a whole freeze, though the job hasn't moved.
 - A checkpoint that fails isn't tried again until the next is due. Like a freeze that fails, it may
   leave the last image without its `steps.txt`.
@@ -64,3 +71,13 @@
 - If there's room for a freeze's image but not its steps, the image is kept, and the exit code is 5.
 - A save that's interrupted may leave an image with no `steps.txt`, but never with another image's.
   `show` prints the steps again.
+- The folder for `--export` is made last, once the job has been read or restored. If it's removed
+  while the job runs, it's made again.
+- An export replaces a read-only file, which keeps its permissions, and a link, but not what the link
+  leads to. It never replaces a folder.
+- An export isn't a save, so it may go to a folder that another command holds. Only a file named
+  `checkpoint.img` is then refused, with "is in use". A later save replaces an exported
+  `checkpoint.img` or `steps.txt`.
+- If output is lost, the job's files are exported only if it had already ended or was stuck.
+- With `--save`, a signal during an export changes nothing. Without it, the signal ends the command.
+- Control characters in a file's name are escaped in messages.
