@@ -37,6 +37,9 @@ pub fn Job.start(take program: Program) -> Job { Job { program, machine: Kernel.
 // No instruction can begin before this tick.
 pub fn Job.idle_until(self) -> Time { @machine.scheduler.idle_until(@machine.now) }
 
+// Whether it has ended, or is known to be stuck.
+pub fn Job.is_over(self) -> Bool { @machine.scheduler.is_done() }
+
 // Runs until the job is over or the clock reaches `deadline`, passing on what it prints.
 pub fn Job.run<E>(edit self, deadline: Time?, print: fn([u8]) fails E) -> Outcome fails E {
   @run_or_pause(deadline, print, _ => false)

@@ -1,14 +1,18 @@
 // The command line. This is the only module that reaches real files.
 import cli
+import file_changes { SaveOptions }
 import io
 import sockets { SignalQueue }
 import system
 import tasks
 import unix { FileControl, SignalKind }
 import ./assembler
+import ./exports
+import ./files { DiskFile }
 import ./freezer
 import ./images { Image }
 import ./jobs { Job }
+import ./pages { Frames }
 import ./planner
 import ./reports
 import ./restorer
@@ -43,6 +47,7 @@ claim never uses files except [
   io.Folder.open_to_edit,
   FileControl.check_write_access_in,
   save,
+  export_file,
 ]
 
 // Freezes a family of simulated processes into an image, and rebuilds it by system calls.
@@ -55,6 +60,7 @@ data Options {
   freeze_after: Span?,  // freeze the job after this many ticks, or a time such as 30s, 10m or 6h
   period: Period?,      // save a checkpoint this often, in ticks or time, and go on
   save: cli.File?,      // the folder for its image and its restoration steps
+  export: cli.File?,    // the folder that gets the job's files when it ends
 }
   where freeze_after is none or save is not none, "--freeze-after needs --save",
     period is none or save is not none, "--every needs --save"
@@ -62,7 +68,10 @@ data Options {
 Command is cli.Cli
 
 Options is cli.Cli {
-  freeze_after as "--freeze-after SPAN", period as "--every SPAN", save as "--save FOLDER"
+  freeze_after as "--freeze-after SPAN",
+  period as "--every SPAN",
+  save as "--save FOLDER",
+  export as "--export FOLDER"
 }
 
 // The folder for --save. No other command can save there until this is dropped.
@@ -83,6 +92,9 @@ type Failure =
   | nothing_to_freeze
   | save_unfinished(Text)  // The new image has replaced the old one, or may have.
 
+// Some of the job's files weren't exported, and each of them has been reported.
+type IncompleteExport {}
+
 fn Failure.message(self) -> Str {
   match self {
     :job_failed(text) | :bad_input(text) | :write_failed(text) | :save_unfinished(text) => text
@@ -96,6 +108,10 @@ table Failure.exit_code(self) -> u8 {
   :write_failed(_)    => 3
   :nothing_to_freeze  => 4
   :save_unfinished(_) => 5
+}
+
+fn Failure.report(self) -> u8 {
+  io.report(@exit_code(), "ptc: {system.unquoted_line(@message())}")
 }
 
 fn image_path(folder: Path) -> Path { "{folder}/checkpoint.img" }
@@ -190,9 +206,38 @@ fn run(
       or (options.freeze_after is none and result == :as_asked)
   }
 
+  prepare_export(options)
+  frozen = run_until_freeze(edit job, held, options, started, signals) catch failure {
+    if job.is_over() {
+      export(job, options) catch incomplete {
+        _ = failure.report()
+        fail incomplete
+      }
+    }
+
+    fail failure
+  }
+
+  if held is some(folder) and frozen is some(success) {
+    freeze_into(folder, job)
+    return success
+  }
+
+  export(job, options)
+  :as_asked
+}
+
+// Returns what a freeze would count as, once one is due, or none if the job has succeeded.
+fn run_until_freeze(
+  edit job: Job,
+  held: HeldFolder?,
+  options: Options,
+  started: MonotonicTime,
+  signals: SignalQueue,
+) -> Success? {
   folder = held else {
     _ = is_unfinished(job.run(none, print))
-    return :as_asked
+    return none
   }
 
   var schedule = Schedule.new(options.freeze_after, options.period, started, Clock.monotonic())
@@ -208,17 +253,14 @@ fn run(
     due = schedule.due(job, Clock.monotonic())
     if not is_signaled and due is none { continue }
     sync_output()
-    if is_signaled or due == :freeze {
-      freeze_into(folder, job)
-      return if is_signaled { :frozen_by_signal } else { :as_asked }
-    }
-
+    if is_signaled { return :frozen_by_signal }
+    if due == :freeze { return :as_asked }
     if try_checkpoint(folder, job, checkpoint_count + 1) { checkpoint_count += 1 }
     schedule.note_attempt(job, Clock.monotonic())
   }
 
   if options.freeze_after is not none { fail Failure.nothing_to_freeze }
-  :as_asked
+  none
 }
 
 fn freeze_into(folder: HeldFolder, take job: Job) {
@@ -356,6 +398,63 @@ fn may_hold(folder: Path, image_file: [u8]) -> Bool {
   found == image_file
 }
 
+// A folder that won't take the files should be found out before hours of work, and not after.
+fn prepare_export(options: Options) {
+  named = options.export else return
+  {
+    io.make_folders(named.path())
+    folder = io.Folder.open_to_edit(named.path())
+    if FileControl.check_write_access_in(folder.handle, "", false) is :failed(reason) {
+      fail folder.error("", reason)
+    }
+  } catch io.Error(error) {
+    fail Failure.write_failed("{error}")
+  }
+}
+
+// Writes every file that it can, if the command exports.
+fn export(job: Job, options: Options) {
+  named = options.export else return
+  var count = 0
+  for file in job.machine.files.disk {
+    export_file(named.path(), job.machine.memory, file) catch failure {
+      reason: Text = match failure {
+        exports.Unfit(unfit) => unfit.message
+        io.Error(error) => "{error}"
+      }
+
+      Log.line("ptc: {system.unquoted_line("couldn't export \"{file.path}\": {reason}")}")
+      continue
+    }
+
+    count += 1
+  }
+
+  io.print_error("ptc: exported {count} {if count == 1 { "file" } else { "files" }}")
+  if count < job.machine.files.disk.size { fail IncompleteExport {} }
+}
+
+// The file only gets its name once it's whole. A link of that name is replaced, and not followed.
+fn export_file(path: Path, memory: Frames, file: DiskFile) {
+  exports.check(file)
+  folder = io.Folder.open_to_edit(path) catch io.Error { reason: :missing, .. } {
+    io.Folder.open_or_create(path)
+  }
+
+  name = system.decode_file_name(file.path)
+  options = SaveOptions { mode: 0o666, overwrite: :link }
+  file_changes.with_uncommitted_file_in(folder, name, options, draft => {
+    {
+      draft.file.resize(file.size)
+      for piece in exports.pieces(memory, file) { draft.file.write_at(piece.start, piece.bytes) }
+    } catch reason {
+      fail folder.error(name, reason)
+    }
+
+    draft.commit()
+  })
+}
+
 fn perform(command: Command, signals: SignalQueue) -> Success {
   started = Clock.monotonic()
   match command {
@@ -385,7 +484,10 @@ fn Command.may_save(self) -> Bool {
 
 fn exit_code_of(command: Command, signals: SignalQueue) -> u8 {
   success = perform(command, signals) catch failure {
-    return io.report(failure.exit_code(), "ptc: {system.unquoted_line(failure.message())}")
+    return match failure {
+      Failure(unreported) => unreported.report()
+      IncompleteExport(_) => 3
+    }
   }
 
   success.exit_code

@@ -816,3 +816,183 @@ test "if that file can't be synced, the command stops and saves nothing" with sc
     expect read_file_bytes("ck/checkpoint.img") == saved
   })
 }
+
+fn export_source(source: Str, options: Str = "") -> CommandResult {
+  write_file("a.job", source)
+  run_command("run a.job --export out {options}".trim())
+}
+
+fn names_in(folder: Path) -> List<Text> { main_host().run_function(() => io.list_names(folder)) }
+
+test "the example's results are exported" with scenarios {
+  with_tool(() => {
+    expect run_command("run curves.job --export out")
+      == CommandResult { stdout: curves_output, stderr: "ptc: exported 2 files\n" }
+    expect read_file("out/results.txt") == curves_output.cut_text("8 of 8 curves done\n").1
+    expect read_file_bytes("out/progress")
+      == concat([[0], List.filled(8, u8(1)), List.filled(4087, u8(0))])
+  })
+}
+
+const make_job = `
+  open r1, "next.job", write
+  open r2, "empty", write
+  close r2
+  set r3, 42
+  fork r0
+  jeq r0, 0, child
+  wait r0, r4
+  print r1, "print 1, \"parent {r4}\\n\"\n"
+  close r1
+  print 1, "made\n"
+  exit 0
+  child: print r1, "print 1, \"child {r3}\\n\"\n"
+  exit 7
+  `
+
+test "closed and empty files replace those of their names, and the others stay" with scenarios {
+  with_tool(() => {
+    write_file("out/next.job", "print 1, \"an older file, which is longer than the new one\\n\"\n")
+    write_file("out/other", "kept")
+    expect export_source(make_job)
+      == CommandResult { stdout: "made\n", stderr: "ptc: exported 2 files\n" }
+    expect run_command("run out/next.job") == CommandResult { stdout: "child 42\nparent 7\n" }
+    expect read_file("out/empty") == "" and read_file("out/other") == "kept"
+    expect names_in("out") == ["empty", "next.job", "other"]
+  })
+}
+
+const slow_job = `
+  open r1, "next.job", update
+  print r1, "print 1, \"before 0\\n\"\n"
+  map r1, 0x1000, 4096, 0
+  print 1, "asleep\n"
+  timer 0, 1000, 0
+  await r0, 0
+  storeb 0x1000 + 17, 57
+  print r1, "print 1, \"after\\n\"\n#"
+  print 1, "awake\n"
+  `
+
+test "a mapped file is exported beside its image, but only once the job ends" with scenarios {
+  with_tool(() => {
+    write_file("slow.job", slow_job)
+    command = "run slow.job --every 100 --freeze-after 500 --save ck --export ck"
+    expect_run(command, 0, "asleep\n", "froze")
+    expect names_in("ck") == ["checkpoint.img", "steps.txt"]
+
+    expect run_command("restore ck --freeze-after 5000 --save ck --export ck") == CommandResult {
+      exit_code: 4,
+      stdout: "awake\n",
+      stderr: "ptc: exported 1 file\nptc: the job has finished, so there's nothing to freeze\n",
+    }
+
+    expect run_command("run ck/next.job") == CommandResult { stdout: "before 9\nafter\n" }
+    expect_run("restore ck --export ck", 0, "awake\n", "ptc: exported 1 file\n")
+  })
+}
+
+test "a signal's freeze exports nothing" with scenarios {
+  with_tool(() => {
+    write_file("a.job", "open r1, \"a\", write\nspin: jump spin")
+    process = start_command("run a.job --save ck --export out")
+    wait(50ms)
+    process.signal(:term)
+    expect process.wait_for_exit(1s) == 6 and names_in("out").is_empty()
+    expect not process.stderr().contains("exported")
+  })
+}
+
+const bad_job = `
+  open r1, "../escape.job", write
+  print r1, "exit 0\n"
+  open r2, "a_huge", write
+  seek r2, 0x10000000000
+  print r2, "x"
+  open r3, "good.job", write
+  print r3, "print 1, \"kept\\n\"\n"
+  print 1, "failing\n"
+  exit 9
+  `
+
+const bad_name = "its name is empty, \".\" or \"..\", or holds a \"/\""
+
+test "files that can't be exported are reported, and the rest are written" with scenarios {
+  with_tool(() => {
+    write_file("bad.job", bad_job)
+    expect run_command("run bad.job --export new/out") == CommandResult {
+      exit_code: 3,
+      stdout: "failing\n",
+      stderr: "ptc: couldn't export \"../escape.job\": {bad_name}\n"
+        + "ptc: couldn't export \"a_huge\": it's over 4 GiB\n"
+        + "ptc: exported 1 file\nptc: the job exited with status 9\n",
+    }
+
+    expect run_command("run new/out/good.job") == CommandResult { stdout: "kept\n" }
+    expect names_in("new") == ["out"] and names_in("new/out") == ["good.job"]
+  })
+}
+
+test "however a job ends, it's exported and reported, with 3 if a file is left out" with scenarios {
+  with_tool(() => {
+    (ending, options, exit_code, report) = each(
+      ("exit 0", "", 0, ""),
+      ("exit 0", "--every 1000 --save ck", 0, ""),
+      ("exit 0", "--freeze-after 50 --save ck", 4, "ptc: {Failure.nothing_to_freeze.message()}\n"),
+      ("exit 9", "--save ck", 1, "ptc: the job exited with status 9\n"),
+      (
+        "pipe r0, r1\nread r0, r0, 0, 1",
+        each("", "--save ck"),
+        1,
+        "ptc: the job is stuck: all of its processes are waiting\n",
+      ),
+    )
+    source = "open r1, \"a\", write\nprint r1, \"text\"\n{ending}"
+    expect export_source(source, options)
+      == CommandResult { exit_code, stderr: "ptc: exported 1 file\n{report}" }
+    expect read_file("out/a") == "text"
+
+    expect export_source("open r1, \"\", write\n{source}", options) == CommandResult {
+      exit_code: 3,
+      stderr: "ptc: couldn't export \"\": {bad_name}\nptc: exported 1 file\n{report}",
+    }
+  })
+}
+
+test "a job with no files exports none" with scenarios {
+  with_tool(() => {
+    expect export_source("exit 0").stderr == "ptc: exported 0 files\n"
+  })
+}
+
+test "a folder that can't take the files is refused before the job starts" with scenarios {
+  with_tool(() => {
+    expect freeze_source(pair_job, 0) == ""
+    main_host().run_function(() => {
+      io.make_folders("locked")
+      file_details.chmod("locked", 0o555)
+    })
+
+    folder = each("short.job", "short.job/out", "locked", "locked/out")
+    expect_run("{each("run a.job", "restore ck")} --export {folder}", 3, "", "ptc: \"")
+  })
+}
+
+test "a mistyped name leaves no folder for the export" with scenarios {
+  with_tool(() => {
+    expect run_command("{each("run typo", "restore typo", "restore out")} --export out").exit_code
+      == 2
+    expect not main_host().edit_disk(disk => disk.is_folder("out"))
+  })
+}
+
+test "if output is lost, a job's files are exported only if it's over" with scenarios {
+  with_tool(() => {
+    (ending, is_over) = each(("exit 0", true), ("spin: jump spin", false))
+    write_file("a.job", "open r1, \"a\", write\nprint 1, \"lost\"\n{ending}")
+    process = start_command("run a.job --export out{each("", " --save ck")}")
+    process.close_output()
+    expect process.wait_for_exit(1m) == 3 and process.stderr().contains("ptc: output was lost")
+    expect names_in("out").has("a") == is_over
+  })
+}

@@ -31,6 +31,9 @@ pub fn Scheduler.wake_at(edit self, time: Time, pid: Pid) {
 
 pub fn Scheduler.next_alarm(self) -> Time? { (try @sleepers.peek()).0 }
 
+// Whether no process will ever get another turn.
+pub fn Scheduler.is_done(self) -> Bool { @ready.is_empty() and @next_alarm() is none }
+
 // No process gets a turn before this.
 pub fn Scheduler.idle_until(self, now: Time) -> Time {
   if @ready.is_empty() and @next_alarm() is some(alarm) { max(alarm, now) } else { now }
