@@ -7,6 +7,7 @@ const max_size = 4 << 30
 pub table Unfit | message: Str {
   bad_name      | "its name is empty, \".\" or \"..\", or holds a \"/\""
   too_large     | "it's over 4 GiB"
+  over_image    | "it would replace the folder's image"
 }
 
 pub fn check(file: DiskFile) fails Unfit {

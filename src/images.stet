@@ -49,7 +49,7 @@ pub data Image {
 
 Image is Bytes { is_saved = true }
 
-const magic: [u8; 4] = ['P', 'T', 'C', '1']
+pub const magic: [u8; 4] = ['P', 'T', 'C', '1']
 const header_size = 8
 
 // No job can fork this often, and it leaves room for the ids of helpers.

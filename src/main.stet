@@ -77,6 +77,7 @@ Options is cli.Cli {
 // The folder for --save. No other command can save there until this is dropped.
 type HeldFolder { path: Path, lock: io.Lock, identity: io.Stat }
 
+const image_name = "checkpoint.img"
 const freezing_signals: [SignalKind] = [:term, :int, :hup]
 
 table Success      | exit_code: u8 {
@@ -209,7 +210,7 @@ fn run(
   prepare_export(options)
   frozen = run_until_freeze(edit job, held, options, started, signals) catch failure {
     if job.is_over() {
-      export(job, options) catch incomplete {
+      export(job, held, options) catch incomplete {
         _ = failure.report()
         fail incomplete
       }
@@ -223,7 +224,7 @@ fn run(
     return success
   }
 
-  export(job, options)
+  export(job, held, options)
   :as_asked
 }
 
@@ -347,8 +348,12 @@ fn lock_folder(folder: Path) -> io.Lock {
 
 // If the folder was removed and made again, the new one may be another command's.
 fn lock_if_replaced(folder: HeldFolder) -> io.Lock? {
-  if io.stat(folder.path) is some(found) and found.is_same_file(folder.identity) { return none }
+  if is_at(folder.path, folder.identity) { return none }
   lock_folder(folder.path)
+}
+
+fn is_at(path: Path, identity: io.Stat) -> Bool {
+  io.stat(path) is some(found) and found.is_same_file(identity)
 }
 
 // A folder that won't take an image should be found out before hours of work, and not after.
@@ -356,7 +361,7 @@ fn check_folder(folder: Path) {
   _ = io.stat(image_path(folder))  // This refuses a link that leads out of the folder.
 
   // The full check would refuse any link, so for one of those it only asks about the folder.
-  (opened, name) = (io.Folder.open_to_edit(folder), "checkpoint.img")
+  (opened, name) = (io.Folder.open_to_edit(folder), image_name)
   is_link = opened.stat(name)?.kind == :link
   if FileControl.check_write_access_in(opened.handle, name, not is_link) is :failed(reason) {
     fail opened.error(name, reason)
@@ -413,14 +418,15 @@ fn prepare_export(options: Options) {
 }
 
 // Writes every file that it can, if the command exports.
-fn export(job: Job, options: Options) {
+fn export(job: Job, held: HeldFolder?, options: Options) {
   named = options.export else return
   var count = 0
   for file in job.machine.files.disk {
-    export_file(named.path(), job.machine.memory, file) catch failure {
+    export_file(named.path(), held, job.machine.memory, file) catch failure {
       reason: Text = match failure {
         exports.Unfit(unfit) => unfit.message
         io.Error(error) => "{error}"
+        Failure(in_use) => in_use.message()
       }
 
       Log.line("ptc: {system.unquoted_line("couldn't export \"{file.path}\": {reason}")}")
@@ -435,13 +441,16 @@ fn export(job: Job, options: Options) {
 }
 
 // The file only gets its name once it's whole. A link of that name is replaced, and not followed.
-fn export_file(path: Path, memory: Frames, file: DiskFile) {
+fn export_file(path: Path, held: HeldFolder?, memory: Frames, file: DiskFile) {
   exports.check(file)
   folder = io.Folder.open_to_edit(path) catch io.Error { reason: :missing, .. } {
     io.Folder.open_or_create(path)
   }
 
   name = system.decode_file_name(file.path)
+  _lock = if name == image_name { lock_unless_held(path, held) } else { none }
+  if leads_to_image(path, name) { fail exports.Unfit.over_image }
+
   options = SaveOptions { mode: 0o666, overwrite: :link }
   file_changes.with_uncommitted_file_in(folder, name, options, draft => {
     {
@@ -453,6 +462,26 @@ fn export_file(path: Path, memory: Frames, file: DiskFile) {
 
     draft.commit()
   })
+}
+
+// Without the lock, another command could save an image there once the name was found to be free.
+fn lock_unless_held(folder: Path, held: HeldFolder?) -> io.Lock? {
+  if held is some(own) and is_at(folder, own.identity) { return none }
+  lock_folder(folder)
+}
+
+// Other names than its own can lead to the image, by a link or on a disk that ignores case.
+fn leads_to_image(folder: Path, name: Str) -> Bool {
+  named = follow_links("{folder}/{name}") else return false
+  image = follow_links(image_path(folder)) else return false
+  named.is_same_file(image)
+    and image.kind == :file
+    and io.open(image_path(folder)).read_exact(0, images.magic.size) == images.magic
+}
+
+// Links that leave the folder or form a loop lead to nothing that `restore` would read.
+fn follow_links(path: Path) -> io.Stat? {
+  io.stat(path) catch io.Error { reason: :denied | :invalid, .. } { none }
 }
 
 fn perform(command: Command, signals: SignalQueue) -> Success {

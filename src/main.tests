@@ -996,3 +996,81 @@ test "if output is lost, a job's files are exported only if it's over" with scen
     expect names_in("out").has("a") == is_over
   })
 }
+
+// Writes a file of this name and one named "a", and then sleeps.
+fn writer_of(name: Str) -> Text {
+  "open r1, \"{name}\", write\nprint r1, \"the job's\"\nopen r1, \"a\", write\n"
+    + "timer 0, 1000, 0\nawait r0, 0"
+}
+
+fn kept_image(name: Str) -> Text {
+  "ptc: couldn't export \"{name}\": it would replace the folder's image\nptc: exported 1 file\n"
+}
+
+test "an export never replaces an image, whichever command saved it" with scenarios {
+  with_tool(() => {
+    source = writer_of("checkpoint.img")
+    expect freeze_source(source, 100) == ""
+    command =
+      each("run a.job --every 100 --save ck", "restore ck --save ck", "restore ck", "run a.job")
+    expect_run("{command} --export {each("ck", "./ck/")}", 3, "", kept_image("checkpoint.img"))
+    expect read_file_bytes("ck/checkpoint.img") == images.encode(image_after(100, source))
+    expect read_file("ck/a") == ""
+  })
+}
+
+test "nor does it replace the image under another name" with scenarios {
+  with_tool(() => {
+    name = each("moved", "CHECKPOINT.IMG")
+    main_host().edit_disk(disk => { disk.ignores_case = true })
+    expect freeze_source(writer_of(name), 100) == ""
+    if name == "moved" {
+      main_host().run_function(() => Obstacle.link_to_inside.put_in_place())
+    }
+
+    expect_run("restore ck --export ck", 3, "", kept_image(name))
+    expect run_command("restore ck") == CommandResult {}
+  })
+}
+
+test "a job's checkpoint.img is like any other file where there's no image" with scenarios {
+  with_tool(() => {
+    options = each("", "--save out", "--save ck --every 100")
+    for _ in 0..2 {
+      expect export_source(writer_of("checkpoint.img"), options).exit_code == 0
+      expect read_file("out/checkpoint.img") == "the job's"
+    }
+  })
+}
+
+test "a job's steps.txt replaces the image's, which show still prints" with scenarios {
+  with_tool(() => {
+    expect freeze_source(writer_of("steps.txt"), 100) == ""
+    shown = run_command("show ck")
+    expect_run("restore ck --export ck", 0, "", "exported 2 files")
+    expect read_file("ck/steps.txt") == "the job's" and run_command("show ck") == shown
+  })
+}
+
+test "a folder that another command holds takes every file but a checkpoint.img" with scenarios {
+  with_tool(() => {
+    holder = start_spinning("--save out")
+    expect export_source(writer_of("checkpoint.img")) == CommandResult {
+      exit_code: 3,
+      stderr: "ptc: couldn't export \"checkpoint.img\": \"out\" is in use by another command\n"
+        + "ptc: exported 1 file\n",
+    }
+
+    holder.signal(:term)
+    expect holder.wait_for_exit(1s) == 6 and read_file("out/a") == ""
+  })
+}
+
+test "an export and a save at once act as if one ran after the other" with scenarios {
+  with_tool(() => {
+    write_file("a.job", writer_of("checkpoint.img"))
+    (exporting, saving) = ("run a.job --export ck", "run short.job --freeze-after 2 --save ck")
+    (first, second) = each((exporting, saving), (saving, exporting))
+    check_concurrent(first, second, busy: ["is in use"])
+  })
+}
