@@ -1,5 +1,6 @@
 // These tests run the real main on a simulated machine.
 import file_details
+import random
 import server/scenarios {
   CommandResult, check_all_or_nothing, check_concurrent, main_host, read_file, read_file_bytes,
   run_command, start_command, wait, write_file,
@@ -1072,5 +1073,131 @@ test "an export and a save at once act as if one ran after the other" with scena
     (exporting, saving) = ("run a.job --export ck", "run short.job --freeze-after 2 --save ck")
     (first, second) = each((exporting, saving), (saving, exporting))
     check_concurrent(first, second, busy: ["is in use"])
+  })
+}
+
+table Occupant   | is_replaced: Bool {
+  read_only_file | true
+  symbolic_link  | true
+  broken_link    | true
+  hard_link      | true
+  folder         | false
+}
+
+fn Occupant.put_in_place(self) {
+  io.make_folders("out")
+  match self {
+    :read_only_file => {
+      io.save("out/b", "old")
+      file_details.chmod("out/b", 0o444)
+    }
+    :symbolic_link => file_details.make_symlink("../outside/file", "out/b")
+    :broken_link => file_details.make_symlink("../outside/missing", "out/b")
+    :hard_link => file_details.make_hard_link("outside/file", "out/b")
+    :folder => io.make_folders("out/b")
+  }
+}
+
+test "whatever has a file's name, nothing outside the folder is written" with scenarios {
+  with_tool(() => {
+    write_file("outside/file", "untouched")
+    occupant = each(Occupant.all)
+    main_host().run_function(() => occupant.put_in_place())
+    result = export_source(writer_of("b"))
+    if occupant.is_replaced {
+      expect result == CommandResult { stderr: "ptc: exported 2 files\n" }
+      expect read_file("out/b") == "the job's"
+    } else {
+      expect result.exit_code == 3 and result.stderr.starts_with("ptc: couldn't export \"b\": ")
+      expect result.stderr.ends_with("ptc: exported 1 file\n")
+    }
+
+    expect names_in("out") == ["a", "b"]
+    expect names_in("outside") == ["file"] and read_file("outside/file") == "untouched"
+  })
+}
+
+test "a name can't add a line to the messages" with scenarios {
+  with_tool(() => {
+    expect export_source(writer_of("é/\\nptc: x")).stderr
+      == "ptc: couldn't export \"é/\\x0aptc: x\": {bad_name}\nptc: exported 1 file\n"
+  })
+}
+
+test "a folder that's removed while the job runs is made again" with scenarios {
+  with_tool(() => {
+    write_file("a.job", "open r1, \"a\", write\nspin: add r2, r2, 1\njlt r2, 3000000, spin")
+    process = start_command("run a.job --save ck --export out")
+    wait(50ms)
+    expect process.exit_code() is none
+    main_host().run_function(() => io.remove("out"))
+    expect process.wait_for_exit(1m) == 0 and names_in("out") == ["a"]
+  })
+}
+
+// The file has two pages with a hole between them, and replaces an older one.
+const holed_job = `
+  open r1, "a", write
+  print r1, "first"
+  seek r1, 9000
+  print r1, "last"
+  `
+
+test "whatever fails during an export, the old file or the new one is left" with scenarios {
+  with_tool(() => {
+    write_file("a.job", holed_job)
+    write_file("out/a", "old")
+    check_all_or_nothing("run a.job --export out")
+  })
+}
+
+test "a file that can't be written leaves no part, and doesn't stop the next" with scenarios {
+  with_tool(() => {
+    write_file("out/a", "old")
+    write_file("a.job", "{holed_job}\nopen r1, \"b\", write\nprint r1, \"small\"")
+    main_host().edit_disk(disk => { disk.free_bytes = 2000 })
+    expect run_command("run a.job --export out") == CommandResult {
+      exit_code: 3,
+      stderr: "ptc: couldn't export \"a\": \"out/a\": the disk is full\nptc: exported 1 file\n",
+    }
+
+    expect read_file("out/a") == "old" and read_file("out/b") == "small"
+    expect names_in("out") == ["a", "b"]
+  })
+}
+
+// The model is a plain list of bytes for each file.
+test "exported files have the job's bytes, however often it's frozen" (seed: u32) with scenarios {
+  set_time_limit(120s)
+  var rng = random.new(seed), model = [List<u8>(), List<u8>()]
+  var source = "open r1, \"f0\", update\nopen r2, \"f1\", update\n"
+  for at in 0..rng.below(12) {
+    (number, start) = (rng.below(2), rng.below(5) * 4096 + [0, 1, 4090, 4095][rng.below(4)])
+    edit expected = model[number]
+    if rng.below(3) == 0 {
+      (address, byte) = (at * 4096, u8(rng.below(2) * rng.below(256)))
+      source.add("map r{number + 1}, {address}, 4096, {start - start % 4096}\n")
+      source.add("storeb {address + start % 4096}, {byte}\n")
+      expected.grow_to(max(expected.size, (start + 1).round_up(4096)), 0)
+      expected[start] = byte
+    } else {
+      text = "{at}".repeat([1, 6, 4100][rng.below(3)])
+      source.add("seek r{number + 1}, {start}\nprint r{number + 1}, \"{text}\"\n")
+      expected.grow_to(max(expected.size, start + text.size), 0)
+      expected[start..start + text.size].copy_from(text)
+    }
+  }
+
+  with_tool(() => {
+    write_file("a.job", source)
+    var command = "run a.job"
+    loop {
+      result = run_command("{command} --freeze-after {1 + rng.below(12)} --save ck --export out")
+      if result.exit_code == 4 { break }
+      expect result.exit_code == 0 and names_in("out").is_empty()
+      command = "restore ck"
+    }
+
+    for number, expected in model { expect read_file_bytes("out/f{number}") == expected }
   })
 }
