@@ -1,4 +1,5 @@
 // Works out which of a job's files can be exported, and what has to be written for each.
+import file_trees
 import ./files { DiskFile }
 import ./pages { Frames, page_size }
 
@@ -13,6 +14,13 @@ pub table Unfit | message: Str {
 pub fn check(file: DiskFile) fails Unfit {
   if file.path is "" | "." | ".." or file.path.has('/') { fail Unfit.bad_name }
   if file.size > max_size { fail Unfit.too_large }
+}
+
+// Writing a file removes any leftover that has the name of its temporary file. So a job's files
+// that have such names come last.
+pub fn order(disk: [DiskFile]) -> List<Int> {
+  numbers = List.filled_by(disk.size, number => number)
+  numbers.sorted_by(number => file_trees.is_unfinished(disk[number].path))
 }
 
 // Bytes that belong at some offset of a file.

@@ -420,8 +420,10 @@ fn prepare_export(options: Options) {
 // Writes every file that it can, if the command exports.
 fn export(job: Job, held: HeldFolder?, options: Options) {
   named = options.export else return
+  disk = job.machine.files.disk
   var count = 0
-  for file in job.machine.files.disk {
+  for number in exports.order(disk) {
+    file = disk[number]
     export_file(named.path(), held, job.machine.memory, file) catch failure {
       reason: Text = match failure {
         exports.Unfit(unfit) => unfit.message
@@ -437,7 +439,7 @@ fn export(job: Job, held: HeldFolder?, options: Options) {
   }
 
   io.print_error("ptc: exported {count} {if count == 1 { "file" } else { "files" }}")
-  if count < job.machine.files.disk.size { fail IncompleteExport {} }
+  if count < disk.size { fail IncompleteExport {} }
 }
 
 // The file only gets its name once it's whole. A link of that name is replaced, and not followed.
@@ -472,8 +474,8 @@ fn lock_unless_held(folder: Path, held: HeldFolder?) -> io.Lock? {
 
 // Other names than its own can lead to the image, by a link or on a disk that ignores case.
 fn leads_to_image(folder: Path, name: Str) -> Bool {
-  named = follow_links("{folder}/{name}") else return false
   image = follow_links(image_path(folder)) else return false
+  named = follow_links("{folder}/{name}") else return false
   named.is_same_file(image)
     and image.kind == :file
     and io.open(image_path(folder)).read_exact(0, images.magic.size) == images.magic

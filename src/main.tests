@@ -1124,6 +1124,14 @@ test "a name can't add a line to the messages" with scenarios {
   })
 }
 
+test "an odd name is kept exactly, even that of another file's temporary file" with scenarios {
+  with_tool(() => {
+    name = each("-x", "a".repeat(255), "\u{10feff}", ".f0.08988c07b54229eb.saving~")
+    expect export_source("{writer_of(name)}\nopen r1, \"f0\", write").exit_code == 0
+    expect Set.of(names_in("out")) == Set.of([system.decode_file_name(name), "a", "f0"])
+  })
+}
+
 test "a folder that's removed while the job runs is made again" with scenarios {
   with_tool(() => {
     write_file("a.job", "open r1, \"a\", write\nspin: add r2, r2, 1\njlt r2, 3000000, spin")
