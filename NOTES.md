@@ -5,6 +5,8 @@
   ticket says to replace any file, but that would break rules 7 and 9. So the image stays, the job's
   file isn't exported, and the exit code is 3. A job's `steps.txt` does replace the image's steps,
   since `show` prints them again.
+- What if the output is redirected to a file that the export would replace? After `restore` or with
+  `--every`, rule 9 keeps that file unless it's empty, and the job's isn't exported.
 - Should a folder for `--export` that exists but can't be written be refused before the job runs? I
   took it that it should, like one that can't be made, since the results would be lost otherwise.
 

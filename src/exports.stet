@@ -9,6 +9,7 @@ pub table Unfit | message: Str {
   bad_name      | "its name is empty, \".\" or \"..\", or holds a \"/\""
   too_large     | "it's over 4 GiB"
   over_image    | "it would replace the folder's image"
+  over_output   | "it would replace the file that takes the output"
 }
 
 pub fn check(file: DiskFile) fails Unfit {

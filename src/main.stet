@@ -77,6 +77,10 @@ Options is cli.Cli {
 // The folder for --save. No other command can save there until this is dropped.
 type HeldFolder { path: Path, lock: io.Lock, identity: io.Stat }
 
+// The folder for --export. If the job has checkpoints, what it printed before them has to be kept.
+type ExportFolder { path: Path, has_checkpoints: Bool }
+
+const output_path: Path = "/dev/stdout"
 const image_name = "checkpoint.img"
 const freezing_signals: [SignalKind] = [:term, :int, :hup]
 
@@ -170,12 +174,15 @@ fn print(bytes: [u8]) {
 // If the output goes to a file, a power cut mustn't leave it behind the image. A file that this
 // user can't open again, or whose disk can't sync it, is no reason to give up a save.
 fn sync_output() {
-  output: Path = "/dev/stdout"
-  found = io.stat(output) catch _ { return }
-  if found?.kind != :file { return }
-  io.sync(output) catch error {
+  if output_file() is none { return }
+  io.sync(output_path) catch error {
     if error.reason is not :denied | :unsupported | :invalid { fail lost_output(error) }
   }
+}
+
+fn output_file() -> io.Stat? {
+  found = io.stat(output_path) catch _ { return none }
+  if found?.kind == :file { found } else { none }
 }
 
 fn lost_output(error: io.Error) -> Failure { :write_failed("output was lost: {error}") }
@@ -197,6 +204,7 @@ spec fn was_saved(path: Path) -> Bool {
 fn run(
   take job: Job,
   held: HeldFolder?,
+  destination: ExportFolder?,
   options: Options,
   started: MonotonicTime,
   signals: SignalQueue,
@@ -207,10 +215,9 @@ fn run(
       or (options.freeze_after is none and result == :as_asked)
   }
 
-  prepare_export(options)
   frozen = run_until_freeze(edit job, held, options, started, signals) catch failure {
     if job.is_over() {
-      export(job, held, options) catch incomplete {
+      export(job, destination, held) catch incomplete {
         _ = failure.report()
         fail incomplete
       }
@@ -224,7 +231,7 @@ fn run(
     return success
   }
 
-  export(job, held, options)
+  export(job, destination, held)
   :as_asked
 }
 
@@ -404,27 +411,29 @@ fn may_hold(folder: Path, image_file: [u8]) -> Bool {
 }
 
 // A folder that won't take the files should be found out before hours of work, and not after.
-fn prepare_export(options: Options) {
-  named = options.export else return
+fn prepare_export(options: Options, is_restored: Bool) -> ExportFolder? {
+  path = (try options.export).path()
   {
-    io.make_folders(named.path())
-    folder = io.Folder.open_to_edit(named.path())
+    io.make_folders(path)
+    folder = io.Folder.open_to_edit(path)
     if FileControl.check_write_access_in(folder.handle, "", false) is :failed(reason) {
       fail folder.error("", reason)
     }
   } catch io.Error(error) {
     fail Failure.write_failed("{error}")
   }
+
+  ExportFolder { path, has_checkpoints: is_restored or options.period is not none }
 }
 
 // Writes every file that it can, if the command exports.
-fn export(job: Job, held: HeldFolder?, options: Options) {
-  named = options.export else return
+fn export(job: Job, destination: ExportFolder?, held: HeldFolder?) {
+  folder = destination else return
   disk = job.machine.files.disk
   var count = 0
   for number in exports.order(disk) {
     file = disk[number]
-    export_file(named.path(), held, job.machine.memory, file) catch failure {
+    export_file(folder, held, job.machine.memory, file) catch failure {
       reason: Text = match failure {
         exports.Unfit(unfit) => unfit.message
         io.Error(error) => "{error}"
@@ -443,8 +452,9 @@ fn export(job: Job, held: HeldFolder?, options: Options) {
 }
 
 // The file only gets its name once it's whole. A link of that name is replaced, and not followed.
-fn export_file(path: Path, held: HeldFolder?, memory: Frames, file: DiskFile) {
+fn export_file(destination: ExportFolder, held: HeldFolder?, memory: Frames, file: DiskFile) {
   exports.check(file)
+  path = destination.path
   folder = io.Folder.open_to_edit(path) catch io.Error { reason: :missing, .. } {
     io.Folder.open_or_create(path)
   }
@@ -452,6 +462,7 @@ fn export_file(path: Path, held: HeldFolder?, memory: Frames, file: DiskFile) {
   name = system.decode_file_name(file.path)
   _lock = if name == image_name { lock_unless_held(path, held) } else { none }
   if leads_to_image(path, name) { fail exports.Unfit.over_image }
+  if destination.has_checkpoints and has_output(folder, name) { fail exports.Unfit.over_output }
 
   options = SaveOptions { mode: 0o666, overwrite: :link }
   file_changes.with_uncommitted_file_in(folder, name, options, draft => {
@@ -486,18 +497,25 @@ fn follow_links(path: Path) -> io.Stat? {
   io.stat(path) catch io.Error { reason: :denied | :invalid, .. } { none }
 }
 
+fn has_output(folder: io.Folder, name: Str) -> Bool {
+  output = output_file() else return false
+  output.size > 0 and folder.stat(name) is some(named) and named.is_same_file(output)
+}
+
 fn perform(command: Command, signals: SignalQueue) -> Success {
   started = Clock.monotonic()
   match command {
     :run(source, options) => {
       job = load_job(source.path())
-      run(job, hold_folder(options), options, started, signals)
+      held = hold_folder(options)
+      run(job, held, prepare_export(options, is_restored: false), options, started, signals)
     }
     :restore(folder, options) => {
       // The image is only read under the lock, or another command could save a later one meanwhile.
       check_exists(folder.path())
       held = hold_folder(options)
-      run(resume(folder.path()), held, options, started, signals)
+      job = resume(folder.path())
+      run(job, held, prepare_export(options, is_restored: true), options, started, signals)
     }
     :show(folder) => {
       show(folder.path())

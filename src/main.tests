@@ -1053,6 +1053,19 @@ test "a job's steps.txt replaces the image's, which show still prints" with scen
   })
 }
 
+test "output that a checkpoint won't print again isn't replaced" with scenarios {
+  with_tool(() => {
+    expect freeze_source(writer_of("log"), 100) == ""
+    redirect_output("printed")
+    message = "ptc: couldn't export \"log\": it would replace the file that takes the output\n"
+    expect_run("{each("restore ck", "run a.job --every 100 --save ck")} --export .", 3, "", message)
+    expect read_file("log") == "printed"
+
+    expect_run("run a.job --export .", 0, "", "exported 2 files")
+    expect read_file("log") == "the job's"
+  })
+}
+
 test "a folder that another command holds takes every file but a checkpoint.img" with scenarios {
   with_tool(() => {
     holder = start_spinning("--save out")
