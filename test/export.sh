@@ -1,0 +1,51 @@
+#!/bin/sh
+# Exports large jobs to a real disk with the built program, $PROGRAM. It runs in an empty folder.
+set -eu
+
+fail() { echo "$1: $(cat err)"; exit 1; }
+
+# The largest file that can be exported, and one that's a byte longer.
+cat > edge.job <<'EOF'
+open r1, "largest", write
+print r1, "first"
+seek r1, 0x100000000 - 4
+print r1, "last"
+open r1, "over", write
+seek r1, 0x100000000
+print r1, "x"
+EOF
+code=0
+"$PROGRAM" run edge.job --export edge 2> err || code=$?
+[ "$code" = 3 ] && [ "$(ls -A edge)" = largest ] || fail "the exit code was $code"
+printf '%s\n' "ptc: couldn't export \"over\": it's over 4 GiB" 'ptc: exported 1 file' | cmp - err
+{ printf first; head -c $((4294967296 - 9)) /dev/zero; printf last; } | cmp - edge/largest
+
+# A million lines, with a freeze in the middle of them.
+cat > lines.job <<'EOF'
+open r1, "lines", write
+again: add r2, r2, 1
+print r1, "{r2}\n"
+jlt r2, 1000000, again
+EOF
+"$PROGRAM" run lines.job --freeze-after 1500000 --save lines --export lines 2> err
+"$PROGRAM" restore lines --export lines 2> err
+seq 1000000 | cmp - lines/lines
+
+# Output that a checkpoint won't print again isn't replaced.
+echo earlier > lines/lines
+code=0
+"$PROGRAM" restore lines --export lines >> lines/lines 2> err || code=$?
+[ "$code" = 3 ] && [ "$(cat lines/lines)" = earlier ] || fail "the output was replaced"
+
+# More files than can be open at once, counted in plain digits.
+cat > many.job <<'EOF'
+again: add r2, r2, 1
+open r1, "f{r2}", write
+print r1, "{r2}\n"
+close r1
+jlt r2, 1100, again
+EOF
+(ulimit -n 256 && "$PROGRAM" run many.job --export many 2> err)
+echo 'ptc: exported 1100 files' | cmp - err
+seq 1100 > expected
+cat many/* | sort -n | cmp expected -
