@@ -12,7 +12,14 @@ pub table Unfit | message: Str {
   over_output   | "it would replace the file that takes the output"
 }
 
+// Such a name can't lead out of a folder, or to the folder itself.
+pub spec fn is_one_entry(name: Str) -> Bool {
+  name.size > 0 and name != "." and name != ".." and every byte in name.bytes { byte != '/' }
+}
+
 pub fn check(file: DiskFile) fails Unfit {
+  claim succeeds == (is_one_entry(file.path) and file.size <= 4_294_967_296)
+
   if file.path is "" | "." | ".." or file.path.has('/') { fail Unfit.bad_name }
   if file.size > max_size { fail Unfit.too_large }
 }
@@ -27,8 +34,22 @@ pub fn order(disk: [DiskFile]) -> List<Int> {
 // Bytes that belong at some offset of a file.
 pub data Piece { start: Int, bytes: [u8] }
 
+// It's all of one page, or as much of it as comes before the end of the file.
+pub spec fn is_true_piece(piece: Piece, memory: Frames, file: DiskFile) -> Bool {
+  piece.start % page_size == 0
+    and piece.start + piece.bytes.size == min(piece.start + page_size, file.size)
+    and file.pages.frames.get(piece.start / page_size) is some(frame)
+    and memory.contents(frame).starts_with(piece.bytes)
+}
+
 // The pages that the job wrote, in order. The rest of the file is zeros, which needn't be written.
 pub fn pieces(memory: Frames, file: DiskFile) -> List<Piece> {
+  // Each piece has the file's own bytes for its place, and no byte that's left out was written.
+  claim every piece in result { is_true_piece(piece, memory, file) }
+  claim every page, _ in file.pages.frames {
+    any piece in result { piece.start == page * page_size }
+  }
+
   var all = List<Piece>()
   for page in file.pages.frames.keys().sorted() {
     start = page * page_size

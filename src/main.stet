@@ -215,6 +215,10 @@ fn run(
       or (options.freeze_after is none and result == :as_asked)
   }
 
+  // A freeze exports nothing, and any other success has exported.
+  claim if freeze_into called { export never called }
+  claim if succeeds { freeze_into called or export returned _ }
+
   frozen = run_until_freeze(edit job, held, options, started, signals) catch failure {
     if job.is_over() {
       export(job, destination, held) catch incomplete {
@@ -243,6 +247,8 @@ fn run_until_freeze(
   started: MonotonicTime,
   signals: SignalQueue,
 ) -> Success? {
+  claim export_file never called
+
   folder = held else {
     _ = is_unfinished(job.run(none, print))
     return none
@@ -451,8 +457,20 @@ fn export(job: Job, destination: ExportFolder?, held: HeldFolder?) {
   if count < disk.size { fail IncompleteExport {} }
 }
 
-// The file only gets its name once it's whole. A link of that name is replaced, and not followed.
+// A link that has the file's name is replaced, and not followed.
 fn export_file(destination: ExportFolder, held: HeldFolder?, memory: Frames, file: DiskFile) {
+  // Nothing is written under a name that could leave the folder, or over an image that was found.
+  claim before file_changes.with_uncommitted_file_in(_, _, _, _) {
+    exports.is_one_entry(file.path) and last leads_to_image returned false
+  }
+
+  // The file only gets its name if every write worked, and success means that it got it.
+  claim before file_changes.PendingFile.commit(_) {
+    system.OpenFile.resize returned _ and system.OpenFile.write_at never failed
+  }
+
+  claim if succeeds { file_changes.PendingFile.commit returned _ }
+
   exports.check(file)
   path = destination.path
   folder = io.Folder.open_to_edit(path) catch io.Error { reason: :missing, .. } {
