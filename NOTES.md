@@ -82,4 +82,6 @@
   `checkpoint.img` or `steps.txt`.
 - If output is lost, the job's files are exported only if it had already ended or was stuck.
 - With `--save`, a signal during an export changes nothing. Without it, the signal ends the command.
+- A job's file may have the name of another's hidden temporary file, `.NAME.HASH.saving~`. It's
+  exported, but a kill while NAME is being written can leave part of NAME there.
 - Control characters in a file's name are escaped in messages.
