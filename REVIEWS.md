@@ -72,3 +72,64 @@ I saw each of these. Most look deliberate, but could cost a user work.
 - Dangling and looping links and a FIFO in a file's place, a limit on file size, and output that's
   full or closed.
 - An image cut short at every length, and with a bit flipped in each byte. All were refused.
+
+## 2027-01-07, a second look, of 62051c0
+The code hasn't changed, so the two bugs above are still open. I found two more, which both lose work
+but need an unusual folder for `--save`. I found no wrong output or restoration step.
+
+### Bugs
+Both use this job.
+
+    printf 'print 1, "ran\\n"\nspin: jump spin\n' > a.job
+
+**3. A folder that can't take an image is accepted, and the job's work is lost at the freeze.**
+
+    mkdir ck && ln -s old/v1.img ck/checkpoint.img    # as if ck/old had been cleared away
+    ptc run a.job --freeze-after 100 --save ck
+
+It should exit with 3 and run nothing. NOTES.md says that a folder that can't take an image is refused
+beforehand, and excepts only a lack of room. The program printed `ran`, ran up to the freeze, and then
+exited with 3 and `"ck/checkpoint.img": access is denied`. Nothing was saved. With `--every`, each
+checkpoint failed too. It also runs and then fails if `checkpoint.img` is a link to a folder in `ck`,
+or if `steps.txt` is a folder with something in it.
+
+**4. A save reports success and leaves no image, if `checkpoint.img` is a link to `steps.txt`.** This
+is very unlikely.
+
+    mkdir ck && ln -s steps.txt ck/checkpoint.img
+    ptc run a.job --every 1s --freeze-after 3s --save ck
+    ptc show ck
+
+By rule 9, a checkpoint that's reported can be restored, so the command should leave an image or refuse
+the folder. It reported two checkpoints and a freeze, and exited with 0. Then `show` said
+`it isn't an image`.
+
+### For the owner to decide
+I saw each of these. README.md allows them, but they could cost a user work.
+- **Ctrl-C on a mistaken `run` destroys the image.** Type `run a.job --save ck` in place of
+  `restore ck --save ck`, and press Ctrl-C at once. That freezes the new job over the old one. Here an
+  image at tick 500,000,000 gave way to one at tick 17,140,000, with no warning.
+- **Closing the terminal doesn't freeze a job that's busy printing to it.** With `--save` and a line
+  every 10,000 ticks, all 20 hangups gave "output was lost", exit code 3 and no image. A quieter job
+  was frozen, as was one whose output went to a file.
+- **A checkpoint can end a job that would have finished.** One with 256 MiB of data ran to its end
+  under a memory limit of 900 MiB. With `--every`, it died at its first checkpoint, with a stack trace
+  and exit code 102, which README.md doesn't list. A freeze did the same. The old image stayed.
+- **The warning about a stranger's image is real.** `show` took 3.2 GiB for a forged one of 15 KB.
+
+### What else I tried, and found right
+- 25,000 random jobs against a separate model of the machine, with groups, sessions, deep families,
+  crowded pipes and timers. Output and exit code matched, tick for tick, unbroken and over 100,000
+  freezes. Each `steps.txt` was also replayed on the model, and gave the same family, registers,
+  sharing, positions, pipe lengths and timers. The model leaves out the contents of memory and files.
+- One job stopped 369 times by SIGKILL, SIGTERM, SIGINT or SIGHUP at random moments, with `show`
+  reading its folder. No output was missing, its export was right, and no temporary file was left.
+- Images of 2.3 GB and 4.4 GB. A million timers, descriptors, files or lines of source, 500,000
+  zombies, 262,144 scattered pages or mappings, and a pipeline of 200,000 processes each took seconds.
+- Output to a deleted or renamed file, a socket and a stalled non-blocking pipe. Standard error full,
+  closed or gone. A signal froze each of seven kinds of busy job within 0.4 s.
+- 24,000 damaged images with their checksums put right. Each was refused or restored, with no crash.
+- Images saved by two earlier versions, odd folder names, the largest spans, and sources with CRLF, a
+  byte-order mark or extreme numbers.
+
+I didn't try a folder that's shared between users, or a real power cut.
