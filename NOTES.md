@@ -1,14 +1,7 @@
 # Notes
 
 ## Open questions about the spec
-- What if a job has a file named `checkpoint.img`, and the folder for `--export` holds an image? The
-  ticket says to replace any file, but that would break rules 7 and 9. So the image stays, the job's
-  file isn't exported, and the exit code is 3. A job's `steps.txt` does replace the image's steps,
-  since `show` prints them again.
-- What if the output is redirected to a file that the export would replace? After `restore` or with
-  `--every`, rule 9 keeps that file unless it's empty, and the job's isn't exported.
-- Should a folder for `--export` that exists but can't be written be refused before the job runs? I
-  took it that it should, like one that can't be made, since the results would be lost otherwise.
+None.
 
 ## Rules that must always hold
 1. Descriptors that shared a file position before the checkpoint share one afterward, and separate
@@ -80,6 +73,7 @@
 - An export isn't a save, so it may go to a folder that another command holds. Only a file named
   `checkpoint.img` is then refused, with "is in use". A later save replaces an exported
   `checkpoint.img` or `steps.txt`.
+- A job's `steps.txt` is exported over the image's steps, since `show` prints them again.
 - If output is lost, the job's files are exported only if it had already ended or was stuck.
 - With `--save`, a signal during an export changes nothing. Without it, the signal ends the command.
 - A job's file may have the name of another's hidden temporary file, `.NAME.HASH.saving~`. It's
