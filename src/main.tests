@@ -239,6 +239,49 @@ test "a job that ends, fails or is stuck leaves the old checkpoint alone" with s
   })
 }
 
+const laps_job = `
+  print 1, "start\n"
+  timer 0, 1000, 1000
+  lap: await r0, 0
+  add r1, r1, 1
+  print 1, "lap {r1}\n"
+  jlt r1, 4, lap
+  `
+
+fn has_image_message(folder: Str) -> Text {
+  "ptc: \"{folder}\" already has a checkpoint.img: restore it, remove the image or save elsewhere\n"
+}
+
+test "run refuses a folder that has an image, and restore goes on from it" with scenarios {
+  with_tool(() => {
+    write_file("ck/about.txt", "The folder has no image yet.\n")
+    write_file("ck/steps.txt", "Left from another job.\n")
+    expect freeze_source(laps_job, 2500) == "start\nlap 1\nlap 2\n"
+    expect run_command("run a.job --every 100 --freeze-after 500 --save ./ck/")
+      == CommandResult { exit_code: 3, stderr: has_image_message("./ck/") }
+    expect run_command("restore ck --save ck") == CommandResult { stdout: "lap 3\nlap 4\n" }
+  })
+}
+
+test "so it does if the image is damaged or linked, but a bad source comes first" with scenarios {
+  with_tool(() => {
+    (name, contents) = (each("checkpoint.img", "v1.img"), each("damaged\n", ""))
+    write_file("ck/{name}", contents)
+    write_file("ck/steps.txt", "old steps")
+    if name != "checkpoint.img" {
+      main_host().run_function(() => file_details.make_symlink("v1.img", "ck/checkpoint.img"))
+    }
+
+    names = names_in(".") + names_in("ck")
+    options = each("", " --freeze-after 100", " --every 100 --export out")
+    expect run_command("run curves.job --save ck{options}")
+      == CommandResult { exit_code: 3, stderr: has_image_message("ck") }
+    expect run_command("run typo --save ck{options}").exit_code == 2
+    expect read_file("ck/{name}") == contents and read_file("ck/steps.txt") == "old steps"
+    expect names_in(".") + names_in("ck") == names
+  })
+}
+
 test "bad options are refused before the job starts" with scenarios {
   with_tool(() => {
     (options, exit_code) = each(
