@@ -521,6 +521,12 @@ fn has_output(folder: io.Folder, name: Str) -> Bool {
 }
 
 fn perform(command: Command, signals: SignalQueue) -> Success {
+  // A new job is only saved to a folder that was found to have no image.
+  claim before save(folder, _, _) {
+    command is :restore(_, _)
+      or any io.stat(path) returned found { path == image_path(folder) and found?.kind != :file }
+  }
+
   started = Clock.monotonic()
   match command {
     :run(source, options) => {
