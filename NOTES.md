@@ -24,6 +24,7 @@ None.
     and restored.
 13. An export never leaves a half-written file under a job's file name, and writes nothing outside
     its folder.
+14. `run` never replaces an image that was in its folder when it started.
 
 ## Other rules that a user would notice
 - A name begins with a letter. An instruction can use any name, but a definition only earlier ones.
@@ -47,6 +48,8 @@ None.
 - Restoring doesn't use up an image, and a job that ends or fails leaves its folder's last one alone.
 - The folder for `--save` is made and held, or refused if it's in use or can't take an image, after a
   job's source is read but before an image is. A lack of room is only found at the save.
+- `run` takes any file named `checkpoint.img` for an image, even one that a job exported, and so a
+  link that leads to a file. It only looks when it starts.
 - If the folder is removed or replaced while a command runs, a save fails unless there's a new one
   that no other command holds. The new one is only held during each save.
 - A span's number has to fit in 64 bits, and `--freeze-after 0s` freezes a job before it runs.

@@ -337,7 +337,7 @@ fn failed_trial(reason: Str) -> Failure {
 }
 
 // Returns none if the command doesn't save.
-fn hold_folder(options: Options) -> HeldFolder? {
+fn hold_folder(options: Options, is_restored: Bool) -> HeldFolder? {
   claim if succeeds and options.save is some(named) {
     result is some(held) and held.path == named.path()
   }
@@ -346,6 +346,7 @@ fn hold_folder(options: Options) -> HeldFolder? {
   {
     io.make_folders(path)
     lock = lock_folder(path)
+    if not is_restored { check_no_image(path) }
     check_folder(path)
     HeldFolder { path, lock, identity: io.stat(path) else fail io.error(path, :missing) }
   } catch io.Error(error) {
@@ -367,6 +368,15 @@ fn lock_if_replaced(folder: HeldFolder) -> io.Lock? {
 
 fn is_at(path: Path, identity: io.Stat) -> Bool {
   io.stat(path) is some(found) and found.is_same_file(identity)
+}
+
+// Even a damaged image may be all that's left of someone's work.
+fn check_no_image(folder: Path) {
+  if io.stat(image_path(folder))?.kind == :file {
+    fail Failure.write_failed(
+      "\"{folder}\" already has a {image_name}: restore it, remove the image or save elsewhere"
+    )
+  }
 }
 
 // A folder that won't take an image should be found out before hours of work, and not after.
@@ -531,13 +541,13 @@ fn perform(command: Command, signals: SignalQueue) -> Success {
   match command {
     :run(source, options) => {
       job = load_job(source.path())
-      held = hold_folder(options)
+      held = hold_folder(options, is_restored: false)
       run(job, held, prepare_export(options, is_restored: false), options, started, signals)
     }
     :restore(folder, options) => {
       // The image is only read under the lock, or another command could save a later one meanwhile.
       check_exists(folder.path())
-      held = hold_folder(options)
+      held = hold_folder(options, is_restored: true)
       job = resume(folder.path())
       run(job, held, prepare_export(options, is_restored: true), options, started, signals)
     }

@@ -99,6 +99,12 @@ fn freeze_source(source: Str, ticks: Int) -> Text {
   output_of_freeze("run a.job --freeze-after {ticks} --save ck")
 }
 
+// Returns a command that runs a job from its first tick, and unlike `run`, may replace an image.
+fn from_start(source: Str) -> Str {
+  write_file("start/checkpoint.img", images.encode(image_after(0, source)))
+  "restore start"
+}
+
 fn output_of_freeze(command: Str) -> Text {
   result = run_command(command)
   expect result.exit_code == 0 and result.stderr.starts_with("ptc: froze ")
@@ -233,8 +239,7 @@ test "a job that ends, fails or is stuck leaves the old checkpoint alone" with s
     expect run_command("run short.job --freeze-after 2 --save ck").exit_code == 0
     saved = (read_file_bytes("ck/checkpoint.img"), read_file("ck/steps.txt"))
     (source, exit_code) = each(("exit 0", 4), ("exit 9", 1), ("pipe r0, r1\nread r0, r0, 0, 1", 1))
-    write_file("a.job", source)
-    expect run_command("run a.job --freeze-after 50 --save ck").exit_code == exit_code
+    expect run_command("{from_start(source)} --freeze-after 50 --save ck").exit_code == exit_code
     expect (read_file_bytes("ck/checkpoint.img"), read_file("ck/steps.txt")) == saved
   })
 }
@@ -299,9 +304,10 @@ test "bad options are refused before the job starts" with scenarios {
 
 test "a folder that can't be written is refused before the job starts" with scenarios {
   with_tool(() => {
-    expect run_command("run short.job --freeze-after 2 --save ck").exit_code == 0
+    (command, name) = each(("run curves.job", "other"), (from_start(spin_job), "checkpoint.img"))
+    write_file("ck/{name}", "old")
     main_host().run_function(() => file_details.chmod("ck", 0o555))
-    expect run_command("run curves.job --freeze-after 400000 --save ck")
+    expect run_command("{command} --freeze-after 400000 --save ck")
       == CommandResult { exit_code: 3, stderr: "ptc: \"ck/checkpoint.img\": access is denied\n" }
   })
 }
@@ -345,8 +351,8 @@ test "whatever is in the folder, a job either gets saved or doesn't start" with 
     expect run_command("run short.job --freeze-after 2 --save ck").exit_code == 0
     obstacle = each(Obstacle.all)
     main_host().run_function(() => obstacle.put_in_place())
-    write_file("a.job", "print 1, \"ran\"\nspin: jump spin")
-    result = run_command("run a.job --freeze-after 50 --save ck")
+    command = from_start("print 1, \"ran\"\nspin: jump spin")
+    result = run_command("{command} --freeze-after 50 --save ck")
     expect (result.exit_code, result.stdout)
       == if obstacle.allows_save { (0, "ran") } else { (3, "") }
   })
@@ -355,7 +361,7 @@ test "whatever is in the folder, a job either gets saved or doesn't start" with 
 test "whatever fails during a save, the old image or the new one is left" with scenarios {
   with_tool(() => {
     expect run_command("run short.job --freeze-after 2 --save ck").exit_code == 0
-    check_all_or_nothing("run short.job --freeze-after 50 --save ck", reads: ["show ck"])
+    check_all_or_nothing("{from_start(short_job)} --freeze-after 50 --save ck", reads: ["show ck"])
   })
 }
 
@@ -364,7 +370,7 @@ test "whichever call to the disk fails, the exit code says which image is left" 
     (early, late) = (image_after(2, short_job), image_after(50, short_job))
     var exit_codes = Set<Int>()
     for good_calls in 0..1000 {
-      expect run_command("run short.job --freeze-after 2 --save ck").exit_code == 0
+      expect run_command("{from_start(short_job)} --freeze-after 2 --save ck").exit_code == 0
       main_host().edit_disk(disk => { disk.failing_calls = [good_calls] })
       exit_code = run_command("restore ck --freeze-after 48 --save ck").exit_code
       has_met_fault = main_host().edit_disk(disk => replace(edit disk.failing_calls, []).is_empty())
@@ -486,8 +492,9 @@ test "a job that's stuck on the tick of its freeze passes its trial" with scenar
 }
 
 table Concurrent | arguments: Str {
-  save_early     | "run short.job --freeze-after 3 --save ck"
-  save_late      | "run short.job --freeze-after 50 --save ck"
+  save_early     | "restore start --freeze-after 3 --save ck"
+  save_late      | "restore start --freeze-after 50 --save ck"
+  new_job        | "run short.job --freeze-after 4 --save ck"
   carry_on       | "restore ck --freeze-after 1 --save ck"
   show           | "show ck"
 }
@@ -497,8 +504,15 @@ test "two commands at once act as if one ran after the other" (
   second: Concurrent,
 ) with scenarios {
   with_tool(() => {
-    expect run_command("run short.job --freeze-after 2 --save ck").exit_code == 0
+    expect run_command("{from_start(short_job)} --freeze-after 2 --save ck").exit_code == 0
     check_concurrent(first.arguments, second.arguments, busy: ["is in use"])
+  })
+}
+
+test "a new job doesn't replace an image that's saved just as it starts" with scenarios {
+  with_tool(() => {
+    other = "{each("run short.job", from_start(short_job))} --freeze-after 50 --save ck"
+    check_concurrent(Concurrent.new_job.arguments, other, busy: ["is in use"])
   })
 }
 
@@ -661,11 +675,11 @@ test "a checkpoint that fails its trial is reported, and the job goes on" with s
 
 test "whichever call to the disk fails, only the saved checkpoints are counted" with scenarios {
   with_tool(() => {
-    write_file("pair.job", pair_job)
+    command = from_start(pair_job)
     var histories = Set<List<Text>>()
     for good_calls in 0..1000 {
       main_host().edit_disk(disk => { disk.failing_calls = [good_calls] })
-      result = run_command("run pair.job --every 100 --save ck")
+      result = run_command("{command} --every 100 --save ck")
       has_met_fault = main_host().edit_disk(disk => replace(edit disk.failing_calls, []).is_empty())
       if result.stdout != "" {
         expect (result.exit_code, result.stdout) == (0, pair_output)
@@ -852,8 +866,7 @@ test "if that file can't be synced, the command stops and saves nothing" with sc
     expect run_command("run short.job --freeze-after 2 --save ck").exit_code == 0
     saved = read_file_bytes("ck/checkpoint.img")
     redirect_output("printed")
-    write_file("spin.job", spin_job)
-    process = start_command("run spin.job --every 1s --save ck")
+    process = start_command("{from_start(spin_job)} --every 1s --save ck")
     wait(50ms)
     main_host().edit_disk(disk => { disk.failing_syncs = 1 })
     expect process.wait_for_exit(2s) == 3 and process.stderr().starts_with("ptc: output was lost")
@@ -1054,9 +1067,10 @@ fn kept_image(name: Str) -> Text {
 test "an export never replaces an image, whichever command saved it" with scenarios {
   with_tool(() => {
     source = writer_of("checkpoint.img")
-    expect freeze_source(source, 100) == ""
+    write_file("a.job", source)
     command =
       each("run a.job --every 100 --save ck", "restore ck --save ck", "restore ck", "run a.job")
+    if not command.contains("--every") { expect freeze_source(source, 100) == "" }
     expect_run("{command} --export {each("ck", "./ck/")}", 3, "", kept_image("checkpoint.img"))
     expect read_file_bytes("ck/checkpoint.img") == images.encode(image_after(100, source))
     expect read_file("ck/a") == ""
@@ -1080,8 +1094,9 @@ test "nor does it replace the image under another name" with scenarios {
 test "a job's checkpoint.img is like any other file where there's no image" with scenarios {
   with_tool(() => {
     options = each("", "--save out", "--save ck --every 100")
-    for _ in 0..2 {
-      expect export_source(writer_of("checkpoint.img"), options).exit_code == 0
+    write_file("a.job", writer_of("checkpoint.img"))
+    for command in ["run a.job", from_start(writer_of("checkpoint.img"))] {
+      expect run_command("{command} --export out {options}".trim()).exit_code == 0
       expect read_file("out/checkpoint.img") == "the job's"
     }
   })
@@ -1101,7 +1116,8 @@ test "output that a checkpoint won't print again isn't replaced" with scenarios 
     expect freeze_source(writer_of("log"), 100) == ""
     redirect_output("printed")
     message = "ptc: couldn't export \"log\": it would replace the file that takes the output\n"
-    expect_run("{each("restore ck", "run a.job --every 100 --save ck")} --export .", 3, "", message)
+    command = each("restore ck", "run a.job --every 100 --save new")
+    expect_run("{command} --export .", 3, "", message)
     expect read_file("log") == "printed"
 
     expect_run("run a.job --export .", 0, "", "exported 2 files")

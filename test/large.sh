@@ -12,6 +12,7 @@ check() {
   "$PROGRAM" run "$1.job" > expected
   "$PROGRAM" run "$1.job" --every 1500000000 --save "$1" 2> report | cmp expected -
   grep -q '^ptc: checkpoint 1 at tick 1500000000: ' report
+  rm "$1/checkpoint.img"
   "$PROGRAM" run "$1.job" --freeze-after 1000000000 --save "$1" > actual
   "$PROGRAM" restore "$1" >> actual
   test -s expected

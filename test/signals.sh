@@ -77,6 +77,7 @@ spin: jump spin
 EOF
 
 # Signals that come during a freeze change nothing. The old steps go just before the image is saved.
+rm ck/checkpoint.img
 start "$PROGRAM" run wide.job --freeze-after 200000 --save ck
 await test ! -e ck/steps.txt -o -s err
 pester INT
@@ -95,6 +96,7 @@ again: add r1, r1, 1
 print 1, "{r1}\n"
 jump again
 EOF
+rm ck/checkpoint.img
 start "$PROGRAM" run count.job --every 30 --save ck
 await grep -q 'checkpoint 1 ' err
 for _ in $(seq 100); do "$PROGRAM" show ck > /dev/null; done
