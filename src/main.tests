@@ -358,6 +358,43 @@ test "whatever is in the folder, a job either gets saved or doesn't start" with 
   })
 }
 
+const ran_job = "print 1, \"ran\\n\"\nspin: jump spin\n"
+
+fn link(target: Path, at: Path) {
+  main_host().run_function(() => file_details.make_symlink(target, at))
+}
+
+fn expect_refusal(culprit: Str) {
+  write_file("a.job", ran_job)
+  command = each("run a.job", from_start(ran_job))
+  expect_run("{command} --every 50 --freeze-after 120 --save ck", 3, "", "ptc: \"ck/{culprit}\"")
+}
+
+test "a link that leads nowhere to save is refused before the job starts" with scenarios {
+  with_tool(() => {
+    write_file("ck/folder/kept", "x")
+    write_file("ck/locked/kept", "x")
+    main_host().run_function(() => file_details.chmod("ck/locked", 0o555))
+    link(each("old/v1.img", "folder", "folder/kept/v1.img", "locked/v1.img"), "ck/checkpoint.img")
+    expect_refusal("checkpoint.img")
+  })
+}
+
+test "so are steps that can't be removed" with scenarios {
+  with_tool(() => {
+    write_file("ck/steps.txt/kept", "x")
+    expect_refusal("steps.txt")
+    expect read_file("ck/steps.txt/kept") == "x"
+  })
+}
+
+test "so is a folder for --export that gets in the way" with scenarios {
+  with_tool(() => {
+    (folder, culprit) = each(("checkpoint.img", "checkpoint.img"), ("steps.txt/out", "steps.txt"))
+    expect_run("run curves.job --save ck --export ck/{folder}", 3, "", "ptc: \"ck/{culprit}\"")
+  })
+}
+
 test "whatever fails during a save, the old image or the new one is left" with scenarios {
   with_tool(() => {
     expect run_command("run short.job --freeze-after 2 --save ck").exit_code == 0
