@@ -388,6 +388,29 @@ test "so are steps that can't be removed" with scenarios {
   })
 }
 
+test "so is an image that saving the steps would remove or cut off" with scenarios {
+  with_tool(() => {
+    write_file("ck/folder/kept", "x")
+    link("ck", "alias")
+    link("ck/steps.txt", "outside")
+    main_host().edit_disk(disk => { disk.ignores_case = true })
+    (image_target, steps_target): (Path, Path?) = each(
+      ("steps.txt", none),
+      ("STEPS.TXT", none),
+      ("/here/ck/steps.txt", none),
+      ("../alias/steps.txt", none),
+      ("../outside", none),
+      ("steps.txt", "v1.img"),
+      ("../outside", "v1.img"),
+      ("steps.txt/v1.img", "folder"),
+      (".steps.txt.931e15fc7c9b85c2.saving~", none),
+    )
+    link(image_target, "ck/checkpoint.img")
+    if steps_target is some(target) { link(target, "ck/steps.txt") }
+    expect_refusal("checkpoint.img")
+  })
+}
+
 test "so is a folder for --export that gets in the way" with scenarios {
   with_tool(() => {
     (folder, culprit) = each(("checkpoint.img", "checkpoint.img"), ("steps.txt/out", "steps.txt"))
