@@ -7,6 +7,7 @@ import server/scenarios {
 }
 import ./files { DiskFile }
 import ./helpers { image_after, start }
+import ./layouts
 
 const curves_job: [u8] = embed "../examples/curves.job"
 
@@ -415,6 +416,51 @@ test "so is a folder for --export that gets in the way" with scenarios {
   with_tool(() => {
     (folder, culprit) = each(("checkpoint.img", "checkpoint.img"), ("steps.txt/out", "steps.txt"))
     expect_run("run curves.job --save ck --export ck/{folder}", 3, "", "ptc: \"ck/{culprit}\"")
+  })
+}
+
+fn has_saved(image_file: [u8], listing: Str) -> Bool {
+  main_host().run_function(() => {
+    (io.read("ck/checkpoint.img") == image_file
+        and io.read_text("ck/steps.txt") == listing) catch _ {
+      false
+    }
+  })
+}
+
+test "a random folder is refused beforehand just if a save to it would go wrong" (seed: u32)
+    with scenarios {
+  set_time_limit(120s)
+  var rng = random.new(seed)
+  (earlier, image) = (images.encode(image_after(0, ran_job)), image_after(120, ran_job))
+  (file, listing) = (images.encode(image), steps_of(image))
+  with_tool(() => {
+    command = "{from_start(ran_job)} --every 50 --freeze-after 120 --save ck"
+    for _ in 0..20 {
+      uses_alias = main_host().run_function(() => layouts.fill_folder(edit rng, earlier))
+      result = run_command(command)
+      if result.stdout != "" {
+        expect result.exit_code == 0 and not result.stderr.contains("failed")
+        expect has_saved(file, listing)
+        continue
+      }
+
+      expect result.exit_code == 3
+      expect ["checkpoint.img", "steps.txt"].any(name => result.stderr.contains("\"ck/{name}\""))
+
+      // What lies outside the folder can't be looked at, so it may be refused just to be safe.
+      if uses_alias { continue }
+      is_saved = main_host().run_function(() => {
+        {
+          save("ck", file, listing)
+          true
+        } catch _ {
+          false
+        }
+      })
+
+      expect not (is_saved and has_saved(file, listing) and read_file_bytes("outside") == earlier)
+    }
   })
 }
 
