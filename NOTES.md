@@ -25,6 +25,8 @@ None.
 13. An export never leaves a half-written file under a job's file name, and writes nothing outside
     its folder.
 14. `run` never replaces an image that was in its folder when it started.
+15. What a folder for `--save` holds at the start never spoils a save. If it would, the folder is
+    refused before the job runs.
 
 ## Other rules that a user would notice
 - A name begins with a letter. An instruction can use any name, but a definition only earlier ones.
@@ -48,6 +50,7 @@ None.
 - Restoring doesn't use up an image, and a job that ends or fails leaves its folder's last one alone.
 - The folder for `--save` is made and held, or refused if it's in use or can't take an image, after a
   job's source is read but before an image is. A lack of room is only found at the save.
+- An empty folder named `steps.txt` is removed when the folder for `--save` is accepted.
 - `run` takes any file named `checkpoint.img` for an image, even one that a job exported, and so a
   link that leads to a file. It only looks when it starts.
 - If the folder is removed or replaced while a command runs, a save fails unless there's a new one

@@ -3,7 +3,7 @@ import cli
 import file_changes { SaveOptions }
 import io
 import sockets { SignalQueue }
-import system
+import system { Disk }
 import tasks
 import unix { FileControl, SignalKind }
 import ./assembler
@@ -46,6 +46,7 @@ claim never uses files except [
   io.sync,
   io.Folder.open_to_edit,
   FileControl.check_write_access_in,
+  check_folder,
   save,
   export_file,
 ]
@@ -82,6 +83,7 @@ type ExportFolder { path: Path, has_checkpoints: Bool }
 
 const output_path: Path = "/dev/stdout"
 const image_name = "checkpoint.img"
+const steps_name = "steps.txt"
 const freezing_signals: [SignalKind] = [:term, :int, :hup]
 
 table Success      | exit_code: u8 {
@@ -99,6 +101,9 @@ type Failure =
 
 // Some of the job's files weren't exported, and each of them has been reported.
 type IncompleteExport {}
+
+// Ends a save that was only begun to see whether it could be.
+type Rehearsed {}
 
 fn Failure.message(self) -> Str {
   match self {
@@ -381,12 +386,44 @@ fn check_no_image(folder: Path) {
 
 // A folder that won't take an image should be found out before hours of work, and not after.
 fn check_folder(folder: Path) {
-  _ = io.stat(image_path(folder))  // This refuses a link that leads out of the folder.
+  // The rehearsal replaces nothing, and only an empty folder can be removed.
+  claim io.save_with never returned _
+  claim never uses files except [
+    files.read,
+    io.Folder.open_to_edit,
+    io.save_with,
+    FileControl.check_write_access_in,
+    FileControl.remove_folder_in,
+  ]
 
-  // The full check would refuse any link, so for one of those it only asks about the folder.
-  (opened, name) = (io.Folder.open_to_edit(folder), image_name)
-  is_link = opened.stat(name)?.kind == :link
-  if FileControl.check_write_access_in(opened.handle, name, not is_link) is :failed(reason) {
+  image = image_path(folder)
+  if io.stat(image)?.kind == :folder { fail io.error(image, :is_folder) }
+  opened = io.Folder.open_to_edit(folder)
+  if FileControl.check_write_access_in(opened.handle, image_name, false) is :failed(reason) {
+    fail io.error(image, reason)
+  }
+
+  if opened.stat(image_name)?.kind == :link and Disk.save_target(image) is :same {
+    fail Failure.write_failed("\"{image}\" is a link that can't be followed")
+  }
+
+  rehearse_save(image)
+  check_removable(folder, steps_name)
+}
+
+// Begins a save and drops it, so it's refused for the same reasons. Room may be made in time.
+fn rehearse_save(path: Path) {
+  io.save_with(path, _ => fail Rehearsed {}) catch failure {
+    if failure is io.Error(error) and error.reason != :full { fail io.error(path, error.reason) }
+  }
+}
+
+// rmdir first asks if a name may be removed, as another user's may not be from a sticky folder, and
+// only then what it is. All that it can remove is an empty folder.
+fn check_removable(folder: Path, name: Str) {
+  opened = io.Folder.open_to_edit(folder)
+  answer = FileControl.remove_folder_in(opened.handle, system.raw_name_bytes(name))
+  if answer is :failed(reason) and reason is not :missing | :not_folder {
     fail opened.error(name, reason)
   }
 }
@@ -427,7 +464,7 @@ fn may_hold(folder: Path, image_file: [u8]) -> Bool {
 }
 
 // A folder that won't take the files should be found out before hours of work, and not after.
-fn prepare_export(options: Options, is_restored: Bool) -> ExportFolder? {
+fn prepare_export(options: Options, held: HeldFolder?, is_restored: Bool) -> ExportFolder? {
   path = (try options.export).path()
   {
     io.make_folders(path)
@@ -435,6 +472,9 @@ fn prepare_export(options: Options, is_restored: Bool) -> ExportFolder? {
     if FileControl.check_write_access_in(folder.handle, "", false) is :failed(reason) {
       fail folder.error("", reason)
     }
+
+    // The new folder may have taken a name that a save needs.
+    if held is some(saving) { check_folder(saving.path) }
   } catch io.Error(error) {
     fail Failure.write_failed("{error}")
   }
@@ -542,14 +582,14 @@ fn perform(command: Command, signals: SignalQueue) -> Success {
     :run(source, options) => {
       job = load_job(source.path())
       held = hold_folder(options, is_restored: false)
-      run(job, held, prepare_export(options, is_restored: false), options, started, signals)
+      run(job, held, prepare_export(options, held, is_restored: false), options, started, signals)
     }
     :restore(folder, options) => {
       // The image is only read under the lock, or another command could save a later one meanwhile.
       check_exists(folder.path())
       held = hold_folder(options, is_restored: true)
       job = resume(folder.path())
-      run(job, held, prepare_export(options, is_restored: true), options, started, signals)
+      run(job, held, prepare_export(options, held, is_restored: true), options, started, signals)
     }
     :show(folder) => {
       show(folder.path())
