@@ -50,6 +50,10 @@ None.
 - Restoring doesn't use up an image, and a job that ends or fails leaves its folder's last one alone.
 - The folder for `--save` is made and held, or refused if it's in use or can't take an image, after a
   job's source is read but before an image is. A lack of room is only found at the save.
+- A save follows a `checkpoint.img` that's a link, so long as it ends up in the folder. One that goes
+  by way of `steps.txt`, or of a name like a temporary file's, is refused.
+- Links outside the folder can't be read. So if `checkpoint.img` leaves it and comes back by one, a
+  `steps.txt` that's a link or a folder is taken to be on its way.
 - An empty folder named `steps.txt` is removed when the folder for `--save` is accepted.
 - `run` takes any file named `checkpoint.img` for an image, even one that a job exported, and so a
   link that leads to a file. It only looks when it starts.

@@ -1,6 +1,8 @@
 // The command line. This is the only module that reaches real files.
 import cli
 import file_changes { SaveOptions }
+import file_details
+import file_trees
 import io
 import sockets { SignalQueue }
 import system { Disk }
@@ -16,6 +18,7 @@ import ./pages { Frames }
 import ./planner
 import ./reports
 import ./restorer
+import ./routes { Route }
 import ./schedules { Period, Schedule, Span }
 
 // The only image that's saved is the one that was last taken, and its file reads back exactly.
@@ -80,6 +83,9 @@ type HeldFolder { path: Path, lock: io.Lock, identity: io.Stat }
 
 // The folder for --export. If the job has checkpoints, what it printed before them has to be kept.
 type ExportFolder { path: Path, has_checkpoints: Bool }
+
+// A name in a folder. If it's a link, this means the link itself.
+type Entry { folder: Path, name: Text }
 
 const output_path: Path = "/dev/stdout"
 const image_name = "checkpoint.img"
@@ -407,8 +413,19 @@ fn check_folder(folder: Path) {
     fail Failure.write_failed("\"{image}\" is a link that can't be followed")
   }
 
+  (route, steps) = (route_to_image(folder), Entry { folder, name: steps_name })
+  if image_needs(folder, route, steps) or passes_temporary_name(folder, route) {
+    fail Failure.write_failed(
+      "\"{image}\" links by way of {steps_name} or a temporary file, which a save would remove"
+    )
+  }
+
   rehearse_save(image)
-  check_removable(folder, steps_name)
+  if not route.leaves and route.entries.last() is some(end) {
+    check_removable(entry_at(folder, end))
+  }
+
+  check_removable(steps)
 }
 
 // Begins a save and drops it, so it's refused for the same reasons. Room may be made in time.
@@ -420,12 +437,67 @@ fn rehearse_save(path: Path) {
 
 // rmdir first asks if a name may be removed, as another user's may not be from a sticky folder, and
 // only then what it is. All that it can remove is an empty folder.
-fn check_removable(folder: Path, name: Str) {
-  opened = io.Folder.open_to_edit(folder)
-  answer = FileControl.remove_folder_in(opened.handle, system.raw_name_bytes(name))
+fn check_removable(entry: Entry) {
+  folder = io.Folder.open_to_edit(entry.folder)
+  answer = FileControl.remove_folder_in(folder.handle, system.raw_name_bytes(entry.name))
   if answer is :failed(reason) and reason is not :missing | :not_folder {
-    fail opened.error(name, reason)
+    fail folder.error(entry.name, reason)
   }
+}
+
+fn entry_at(folder: Path, below: Str) -> Entry {
+  (parent, some(name)) = below.cut_last('/') else return Entry { folder, name: below }
+  Entry { folder: folder.inside(parent) else panic("a route has only plain names"), name }
+}
+
+fn Entry.path(self) -> Path { "{@folder}/{@name}" }
+
+// Returns none if it's missing or out of reach.
+fn Entry.metadata(self) -> unix.Metadata? {
+  file_details.metadata(@path(), follow: false) catch io.Error { reason: :denied | :invalid, .. } {
+    none
+  }
+}
+
+// On a disk that ignores case, an entry has other spellings than the one that's listed. Two hard
+// links are both listed.
+fn Entry.may_be(self, other: Entry) -> Bool {
+  is_alike = @name == other.name or match (@metadata(), other.metadata()) {
+    (some(first), some(second)) => first.inode == second.inode
+      and not Set.of(io.list_names(@folder)).has_all(Set.of([@name, other.name]))
+    (none, none) => @name.equals_no_case_ascii(other.name)
+    else => false
+  }
+
+  is_alike and io.is_same_file(@folder, other.folder)
+}
+
+fn route_to_image(folder: Path) -> Route {
+  routes.follow(io.real_path(folder), image_name, below => {
+    entry = entry_at(folder, below)
+    if entry.metadata()?.kind != :link { return none }
+    system.decode_file_name(file_details.link_target(entry.path()))
+  })
+}
+
+// A route that leaves the folder can come back by a link outside. Only its last name is known then.
+fn unseen_end(folder: Path, route: Route) -> Text? {
+  if not route.leaves { return none }
+  :other(target) = Disk.save_target(image_path(folder)) else return none
+  copy (try target.split('/').last())
+}
+
+// Whether the folder's checkpoint.img may no longer lead where it does, once `entry` is replaced.
+fn image_needs(folder: Path, route: Route, entry: Entry) -> Bool {
+  route.entries.any(below => entry_at(folder, below).may_be(entry))
+    or (unseen_end(folder, route) is some(name)
+      and (entry.metadata()?.kind is :link | :folder or Entry { ..entry, name }.may_be(entry)))
+}
+
+// Saving a file removes any leftover that has the name of its temporary file.
+fn passes_temporary_name(folder: Path, route: Route) -> Bool {
+  route.entries.any(below => file_trees.is_unfinished(below))
+    or (unseen_end(folder, route) is some(name) and file_trees.is_unfinished(name))
 }
 
 // Each file is replaced whole. The old steps go first, so they're never beside the new image.
