@@ -1197,6 +1197,22 @@ test "nor does it replace the image under another name" with scenarios {
   })
 }
 
+test "a link to the image is replaced, and the image stays" with scenarios {
+  with_tool(() => {
+    expect freeze_source(writer_of("res"), 100) == ""
+    if each(true, false) {
+      link("checkpoint.img", "ck/res")
+    } else {
+      main_host().run_function(() => file_details.make_hard_link("ck/checkpoint.img", "ck/res"))
+    }
+
+    expect run_command("restore ck --export ck")
+      == CommandResult { stderr: "ptc: exported 2 files\n" }
+    expect read_file("ck/res") == "the job's"
+    expect read_file_bytes("ck/checkpoint.img") == images.encode(image_after(100, writer_of("res")))
+  })
+}
+
 test "a job's checkpoint.img is like any other file where there's no image" with scenarios {
   with_tool(() => {
     options = each("", "--save out", "--save ck --every 100")

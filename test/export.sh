@@ -1,5 +1,5 @@
 #!/bin/sh
-# Exports large jobs to a real disk with the built program, $PROGRAM. It runs in an empty folder.
+# Exports to a real disk with the built program, $PROGRAM. It runs in an empty folder.
 set -eu
 
 fail() { echo "$1: $(cat err)"; exit 1; }
@@ -49,3 +49,32 @@ EOF
 echo 'ptc: exported 1100 files' | cmp - err
 seq 1100 > expected
 cat many/* | sort -n | cmp expected -
+
+# Links are replaced without a word. Only the built program complains if it follows one out.
+cat > res.job <<'EOF'
+open r1, "res", write
+print r1, "data"
+timer 0, 1000, 0
+await r0, 0
+EOF
+expect_quiet_export() {
+  "$PROGRAM" restore ck --export "$1" 2> err || fail "the export was refused"
+  [ "$(cat err)" = 'ptc: exported 1 file' ] || fail "the export said too much"
+  [ ! -L "$1/res" ] && [ "$(cat "$1/res")" = data ] || fail "the file wasn't exported"
+  cmp outside ck/checkpoint.img
+}
+
+"$PROGRAM" run res.job --freeze-after 100 --save ck 2> err
+cp ck/checkpoint.img outside
+for target in ../outside "$PWD/outside" ../missing .. checkpoint.img res; do
+  ln -sf "$target" ck/res
+  expect_quiet_export ck
+done
+ln -f ck/checkpoint.img ck/res
+expect_quiet_export ck
+
+# The same goes if it's checkpoint.img that leads out, whether the file is new or not.
+mkdir out
+ln -s ../ck/checkpoint.img out/checkpoint.img
+expect_quiet_export out
+expect_quiet_export out
