@@ -1213,6 +1213,54 @@ test "a link to the image is replaced, and the image stays" with scenarios {
   })
 }
 
+// Whether ck's image can be shown while one of its entries is moved aside.
+fn shows_without(name: Str) -> Bool {
+  is_present = names_in("ck").has(name)
+  if is_present {
+    main_host().run_function(() => io.rename("ck/{name}", "ck/aside"))
+  }
+
+  is_shown = run_command("show ck").exit_code == 0
+  if is_present {
+    main_host().run_function(() => io.rename("ck/aside", "ck/{name}"))
+  }
+
+  is_shown
+}
+
+test "in a random folder, a name is refused just if the image can't do without it" (seed: u32)
+    with scenarios {
+  set_time_limit(120s)
+  var rng = random.new(seed)
+  image_file = images.encode(image_after(0, ran_job))
+  with_tool(() => {
+    for _ in 0..20 {
+      uses_alias = main_host().run_function(() => layouts.fill_folder(edit rng, image_file))
+      name = layouts.entry_names[rng.below(layouts.entry_names.size)]
+      kind = main_host().run_function(() => io.Folder.open_to_read("ck").stat(name)?.kind)
+      shown = run_command("show ck")
+      is_needed = shown.exit_code == 0 and not shows_without(name)
+
+      write_file("a.job", writer_of(name))
+      result = run_command("run a.job --export ck")
+      refusal = CommandResult { exit_code: 3, stderr: kept_image(name) }
+      if shown.exit_code == 0 { expect run_command("show ck") == shown }
+      expect read_file_bytes("outside") == image_file and read_file_bytes("ck/spare") == image_file
+
+      // What lies outside the folder can't be looked at, so a link may be kept just to be safe.
+      if shown.exit_code == 0 and uses_alias and kind == :link and result == refusal { continue }
+      if kind == :folder {
+        expect result.exit_code == 3
+      } else if is_needed {
+        expect result == refusal
+      } else {
+        expect result == CommandResult { stderr: "ptc: exported 2 files\n" }
+        expect read_file("ck/{name}") == "the job's"
+      }
+    }
+  })
+}
+
 test "a job's checkpoint.img is like any other file where there's no image" with scenarios {
   with_tool(() => {
     options = each("", "--save out", "--save ck --every 100")
