@@ -52,8 +52,10 @@ None.
   job's source is read but before an image is. A lack of room is only found at the save.
 - A save follows a `checkpoint.img` that's a link, so long as it ends up in the folder. One that goes
   by way of `steps.txt`, or of a name like a temporary file's, is refused.
-- Links outside the folder can't be read. So if `checkpoint.img` leaves it and comes back by one, a
-  `steps.txt` that's a link or a folder is taken to be on its way.
+- Links outside the folder can't be read. So if `checkpoint.img` leaves it and comes back by one,
+  saves and exports take a name to be on its way if that leads to a folder, out of the folder, or
+  straight to the image's file. If it doesn't come back, an export that replaces a link or an image
+  there works, but standard error says that a link was denied.
 - An empty folder named `steps.txt` is removed when the folder for `--save` is accepted.
 - `run` takes any file named `checkpoint.img` for an image, even one that a job exported, and so a
   link that leads to a file. It only looks when it starts.
@@ -80,6 +82,8 @@ None.
   while the job runs, it's made again.
 - An export replaces a read-only file, which keeps its permissions, and a link, but not what the link
   leads to. It never replaces a folder.
+- An export counts as replacing the image if it would replace its file, or a link that
+  `checkpoint.img` takes to reach it. Any other link to the image, symbolic or hard, is replaced.
 - An export isn't a save, so it may go to a folder that another command holds. Only a file named
   `checkpoint.img` is then refused, with "is in use". A later save replaces an exported
   `checkpoint.img` or `steps.txt`.

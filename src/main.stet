@@ -413,8 +413,9 @@ fn check_folder(folder: Path) {
     fail Failure.write_failed("\"{image}\" is a link that can't be followed")
   }
 
-  (route, steps) = (route_to_image(folder), Entry { folder, name: steps_name })
-  if image_needs(folder, route, steps) or passes_temporary_name(folder, route) {
+  route = route_from(Entry { folder, name: image_name })
+  steps = Entry { folder, name: steps_name }
+  if image_needs(steps) or passes_temporary_name(folder, route) {
     fail Failure.write_failed(
       "\"{image}\" links by way of {steps_name} or a temporary file, which a save would remove"
     )
@@ -472,12 +473,17 @@ fn Entry.may_be(self, other: Entry) -> Bool {
   is_alike and io.is_same_file(@folder, other.folder)
 }
 
-fn route_to_image(folder: Path) -> Route {
-  routes.follow(io.real_path(folder), image_name, below => {
-    entry = entry_at(folder, below)
+fn route_from(start: Entry) -> Route {
+  routes.follow(io.real_path(start.folder), start.name, below => {
+    entry = entry_at(start.folder, below)
     if entry.metadata()?.kind != :link { return none }
     system.decode_file_name(file_details.link_target(entry.path()))
   })
+}
+
+// The route has to start in the entry's folder.
+fn Entry.is_on(self, route: Route) -> Bool {
+  route.entries.any(below => entry_at(@folder, below).may_be(self))
 }
 
 // A route that leaves the folder can come back by a link outside. Only its last name is known then.
@@ -487,11 +493,19 @@ fn unseen_end(folder: Path, route: Route) -> Text? {
   copy (try target.split('/').last())
 }
 
-// Whether the folder's checkpoint.img may no longer lead where it does, once `entry` is replaced.
-fn image_needs(folder: Path, route: Route, entry: Entry) -> Bool {
-  route.entries.any(below => entry_at(folder, below).may_be(entry))
-    or (unseen_end(folder, route) is some(name)
-      and (entry.metadata()?.kind is :link | :folder or Entry { ..entry, name }.may_be(entry)))
+// Whether the checkpoint.img beside `entry` may no longer lead where it does, once that's replaced.
+fn image_needs(entry: Entry) -> Bool {
+  image = Entry { ..entry, name: image_name }
+  route = route_from(image)
+  if entry.is_on(route) { return true }
+  name = unseen_end(entry.folder, route) else return false
+
+  // To be on the part that can't be seen, it has to lead on to a folder or to the same end.
+  onward = route_from(entry)
+  if image.is_on(onward) { return false }
+  end = entry_at(entry.folder, onward.entries.last() else panic("a route has its first entry"))
+  if onward.leaves or end.metadata()?.kind is :link | :folder { return true }
+  Entry { ..end, name }.may_be(end) and io.stat(end.path()) == io.stat(image_path(entry.folder))
 }
 
 // Saving a file removes any leftover that has the name of its temporary file.
@@ -583,7 +597,7 @@ fn export(job: Job, destination: ExportFolder?, held: HeldFolder?) {
 fn export_file(destination: ExportFolder, held: HeldFolder?, memory: Frames, file: DiskFile) {
   // Nothing is written under a name that could leave the folder, or over an image that was found.
   claim before file_changes.with_uncommitted_file_in(_, _, _, _) {
-    exports.is_one_entry(file.path) and last leads_to_image returned false
+    exports.is_one_entry(file.path) and last carries_image returned false
   }
 
   // The file only gets its name if every write worked, and success means that it got it.
@@ -601,7 +615,7 @@ fn export_file(destination: ExportFolder, held: HeldFolder?, memory: Frames, fil
 
   name = system.decode_file_name(file.path)
   _lock = if name == image_name { lock_unless_held(path, held) } else { none }
-  if leads_to_image(path, name) { fail exports.Unfit.over_image }
+  if carries_image(Entry { folder: path, name }) { fail exports.Unfit.over_image }
   if destination.has_checkpoints and has_output(folder, name) { fail exports.Unfit.over_output }
 
   options = SaveOptions { mode: 0o666, overwrite: :link }
@@ -623,18 +637,18 @@ fn lock_unless_held(folder: Path, held: HeldFolder?) -> io.Lock? {
   lock_folder(folder)
 }
 
-// Other names than its own can lead to the image, by a link or on a disk that ignores case.
-fn leads_to_image(folder: Path, name: Str) -> Bool {
-  image = follow_links(image_path(folder)) else return false
-  named = follow_links("{folder}/{name}") else return false
-  named.is_same_file(image)
-    and image.kind == :file
-    and io.open(image_path(folder)).read_exact(0, images.magic.size) == images.magic
+// Whether replacing the entry would cost its folder an image.
+fn carries_image(entry: Entry) -> Bool {
+  // This comes first, since the runtime complains if checkpoint.img is followed out of the folder.
+  // A file that can't be read may still be an image.
+  may_matter = entry.metadata()?.kind == :link or (is_image(entry.path()) catch _ { true })
+  may_matter and image_needs(entry) and is_image(image_path(entry.folder))
 }
 
 // Links that leave the folder or form a loop lead to nothing that `restore` would read.
-fn follow_links(path: Path) -> io.Stat? {
-  io.stat(path) catch io.Error { reason: :denied | :invalid, .. } { none }
+fn is_image(path: Path) -> Bool {
+  found = io.stat(path) catch io.Error { reason: :denied | :invalid, .. } { none }
+  found?.kind == :file and io.open(path).read_exact(0, images.magic.size) == images.magic
 }
 
 fn has_output(folder: io.Folder, name: Str) -> Bool {

@@ -1213,6 +1213,39 @@ test "a link to the image is replaced, and the image stays" with scenarios {
   })
 }
 
+test "a link that the image goes by is kept, even by way of a link outside" with scenarios {
+  with_tool(() => {
+    write_file("ck/old/v1", images.encode(image_after(0, ran_job)))
+    write_file("a.job", writer_of("res"))
+    link("ck", "alias")
+    (image_target, target, is_needed): (Str, Path, Bool) = each(
+      ("res", "old/v1", true),
+      ("res", "../alias/old/v1", true),
+      ("res/v1", "old", true),
+      ("old/v1", "checkpoint.img", false),
+      ("old/v1", "other", false),
+    )
+    link(system.any_path("{each("", "../alias/")}{image_target}"), "ck/checkpoint.img")
+    link(target, "ck/res")
+    expect run_command("run a.job --export ck").stderr
+      == if is_needed { kept_image("res") } else { "ptc: exported 2 files\n" }
+    expect run_command("show ck").exit_code == 0
+  })
+}
+
+test "a file that only shares its name with the image's file is replaced" with scenarios {
+  with_tool(() => {
+    for folder in ["ck", "ck/old"] {
+      write_file("{folder}/v1", images.encode(image_after(0, ran_job)))
+    }
+
+    link("ck", "alias")
+    link("../alias/old/v1", "ck/checkpoint.img")
+    write_file("a.job", writer_of("v1"))
+    expect_run("run a.job --export ck", 0, "", "exported 2 files")
+  })
+}
+
 // Whether ck's image can be shown while one of its entries is moved aside.
 fn shows_without(name: Str) -> Bool {
   is_present = names_in("ck").has(name)
