@@ -453,13 +453,15 @@ test "a random folder is refused beforehand just if a save to it would go wrong"
       is_saved = main_host().run_function(() => {
         {
           save("ck", file, listing)
-          true
+
+          // Unlike a test, the command can't save elsewhere.
+          io.is_within("ck/checkpoint.img", "ck")
         } catch _ {
           false
         }
       })
 
-      expect not (is_saved and has_saved(file, listing) and read_file_bytes("outside") == earlier)
+      expect not (is_saved and has_saved(file, listing))
     }
   })
 }
