@@ -17,6 +17,25 @@ test "a parent reads its child's pipe to the end, and gets its status" {
     == ("hello from 3", :ended(7))
 }
 
+test "writers of different amounts get through in turn, as each fits" {
+  (printed, outcome) = result_of(`
+    pipe r1, r2; write r0, r2, 0, 65536
+    more: add r5, r5, 1; fork r0; jeq r0, 0, worker; jlt r5, 6, more
+    close r2; timer 0, 100, 100
+    drain: await r0, 0; read r0, r1, 0, 25000; print 1, "read {r0}\n"; jne r0, 0, drain
+    exit 0
+    worker: mul r6, r5, 5; mod r6, r6, 7; mul r6, r6, 10000
+    write r0, r2, 0, r6; print 1, "worker {r5} wrote {r0}\n"
+    `)
+  expect outcome == :ended(0)
+  expect printed
+    == "read 25000\nworker 3 wrote 10000\nread 25000\nworker 2 wrote 30000\n"
+      + "read 25000\nworker 6 wrote 20000\nread 25000\nworker 5 wrote 40000\n"
+      + "read 25000\nread 25000\nworker 1 wrote 50000\n"
+      + "read 25000\nread 25000\nread 15536\nworker 4 wrote 60000\n"
+      + "read 25000\nread 25000\nread 10000\nread 0\n"
+}
+
 test "an orphan outlives the first process, whose status is the job's" {
   expect result_of(`
     setsid r0; fork r0; jeq r0, 0, child; exit 3
