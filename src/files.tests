@@ -69,21 +69,21 @@ test "a write wakes only the next of a pool of readers" {
 test "however many wait at a pipe, the wakings are in proportion to the transfers" (seed: u32) {
   var rng = random.new(seed), files = Files.new(), memory = Frames.new()
   (reader, writer) = files.open_pipe()
-  sizes = [1 + rng.below(9), 1 + rng.below(pipes.capacity)]
+  sizes = List.filled_by(2 << rng.below(7), at => 1 + rng.below([9, pipes.capacity][at % 2]))
   reader_share = 1 + rng.below(9)
   var waiting = Set<Pid>(), bytes = List.filled(pipes.capacity, u8(0))
   for _ in 0..400 {
     pid = 2 + rng.below(100)
     if waiting.has(pid) { continue }
-    size = sizes[rng.below(2)]
+    size = sizes[rng.below(sizes.size)]
     is_done = if rng.below(10) < reader_share {
       files.read(memory, reader, size, pid) is not none
     } else {
       files.write(edit memory, writer, bytes[..size], pid)
     }
 
-    // At most one reader is woken, and one writer of each size.
-    expect files.woken.size <= if is_done { 3 } else { 0 }
+    // At most one reader and one writer are woken, whatever the sizes.
+    expect files.woken.size <= if is_done { 2 } else { 0 }
     for woken in replace(edit files.woken, []) { expect waiting.swap_remove(woken) }
     if not is_done { waiting.add(pid) }
   }

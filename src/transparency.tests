@@ -41,7 +41,7 @@ test "a random job prints the same, however often it's frozen" (seed: u32) {
 }
 
 // Eight processes take turns at both ends of one pipe, and each says when it gets through.
-fn crowded_job(edit rng: random.Rng) -> Text {
+fn crowded_job(edit rng: random.Rng, sizes: [Int]) -> Text {
   // Where most of them read, the pipe is mostly empty, and where most write, it's mostly full.
   reader_share = 1 + rng.below(5)
   var source = "pipe r1, r2; fork r0; fork r0; fork r0; getpid r4; jump r4 + 4\n"
@@ -50,7 +50,7 @@ fn crowded_job(edit rng: random.Rng) -> Text {
     source.add("start{pid}:\n")
     is_reader = rng.below(6) < reader_share
     for _ in 0..4 + rng.below(8) {
-      size = [1, 30_000, 65_536][rng.below(3)]
+      size = sizes[rng.below(sizes.size)]
       source.add("timer 0, {1 + rng.below(40)}, 0; await r0, 0; ")
       source.add(if is_reader { "read r0, r1, 0, {size}" } else { "write r0, r2, 0, {size}" })
       source.add("; print 1, \"{pid}:\{r0} \"\n")
@@ -66,7 +66,8 @@ fn crowded_job(edit rng: random.Rng) -> Text {
 test "processes that crowd one pipe get through in the same order" (seed: u32) {
   set_time_limit(120s)
   var rng = random.new(seed)
-  source = crowded_job(edit rng)
+  sizes: List<Int> = each([1, 30_000, 65_536], List.filled_by(32, at => (at + 1) * 2048))
+  source = crowded_job(edit rng, sizes)
   expect_same_runs(source, () => 1)
 }
 
