@@ -3,7 +3,7 @@
 set -eu
 
 # Takes the bytes in all, and the code of each of 50,000 workers, which has its number in r5. Each
-# job needs about a second of the processor.
+# job needs under a second of the processor.
 check() {
   cat > many.job <<EOF
 pipe r1, r2
@@ -25,3 +25,10 @@ EOF
 
 check 1250000000 'write r0, r2, 0, 25000'
 check 1250025000 'write r0, r2, 0, r5'
+
+# The same amounts in falling order, and scattered.
+check 1250025000 'sub r5, 50001, r5
+write r0, r2, 0, r5'
+check 1250025000 'mul r5, r5, 30011
+mod r5, r5, 50000
+write r0, r2, 0, r5 + 1'
