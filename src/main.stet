@@ -392,8 +392,8 @@ fn check_no_image(folder: Path) {
 
 // A folder that won't take an image should be found out before hours of work, and not after.
 fn check_folder(folder: Path) {
-  // The rehearsal replaces nothing, and only an empty folder can be removed.
-  claim io.save_with never returned _
+  // The rehearsed save never gets its name. All else that can change is that an empty folder goes.
+  claim Disk.publish never called
   claim never uses files except [
     files.read,
     io.Folder.open_to_edit,
