@@ -1,7 +1,9 @@
 # Notes
 
 ## Open questions about the spec
-None.
+- What if `ck/res` links out of the folder, and `checkpoint.img` also leaves it, and comes back by a
+  link outside? The ticket says that the export replaces `res`. But the image may go by way of it,
+  and that can't be seen, so rule 9 keeps the link and the exit code is 3.
 
 ## Rules that must always hold
 1. Descriptors that shared a file position before the checkpoint share one afterward, and separate

@@ -392,7 +392,7 @@ fn check_no_image(folder: Path) {
 
 // A folder that won't take an image should be found out before hours of work, and not after.
 fn check_folder(folder: Path) {
-  // The rehearsed save never gets its name. All else that can change is that an empty folder goes.
+  // The rehearsed save never gets its name. Apart from that, it can only remove an empty folder.
   claim Disk.publish never called
   claim never uses files except [
     files.read,
