@@ -42,9 +42,21 @@ fn with_tool(scene: fn()) {
   scenarios.run(
     main,
     autostart: false,
-    files: [("curves.job", curves_job), ("short.job", short_job)],
+    files: [("curves.job", curves_job), ("short.job", short_job), ("spin.job", spin_job)],
     scene,
   )
+}
+
+fn image_file_after(ticks: Int, source: Str) -> List<u8> {
+  images.encode(image_after(ticks, source))
+}
+
+fn saved_image() -> List<u8>? { read_file_bytes("ck/checkpoint.img") }
+
+fn saved_steps() -> Text? { read_file("ck/steps.txt") }
+
+fn freeze_short_job(ticks: Int = 2) {
+  expect output_of_freeze("run short.job --freeze-after {ticks} --save ck") == ""
 }
 
 test "the example counts the points on its curves" with scenarios {
@@ -81,8 +93,7 @@ test "the example gives the same results over several maintenance windows" with 
     var checkpoints = 0
     while last.exit_code == 0 {
       expect last.stderr.starts_with("ptc: froze ")
-      expect run_command("show ck").stdout
-        .ends_with(read_file("ck/steps.txt") else panic("it was just saved"))
+      expect run_command("show ck").stdout.ends_with(saved_steps() else panic("it was just saved"))
       checkpoints += 1
       last = run_command("restore ck --freeze-after 150000 --save ck")
       printed.add(last.stdout)
@@ -102,7 +113,7 @@ fn freeze_source(source: Str, ticks: Int) -> Text {
 
 // Returns a command that runs a job from its first tick, and unlike `run`, may replace an image.
 fn from_start(source: Str) -> Str {
-  write_file("start/checkpoint.img", images.encode(image_after(0, source)))
+  write_file("start/checkpoint.img", image_file_after(0, source))
   "restore start"
 }
 
@@ -196,8 +207,8 @@ test "a damaged or missing image is refused" with scenarios {
       stderr: "ptc: \"ck/checkpoint.img\": no such file or folder\n",
     }
 
-    expect run_command("run short.job --freeze-after 0 --save ck").exit_code == 0
-    var file = read_file_bytes("ck/checkpoint.img") else panic("it was just saved")
+    freeze_short_job(ticks: 0)
+    var file = saved_image() else panic("it was just saved")
     file.pop()
     write_file("ck/checkpoint.img", file)
     expect run_command(command) == CommandResult {
@@ -237,11 +248,11 @@ test "an image that reads back but can't be rebuilt is refused, and nothing runs
 
 test "a job that ends, fails or is stuck leaves the old checkpoint alone" with scenarios {
   with_tool(() => {
-    expect run_command("run short.job --freeze-after 2 --save ck").exit_code == 0
-    saved = (read_file_bytes("ck/checkpoint.img"), read_file("ck/steps.txt"))
+    freeze_short_job()
+    saved = (saved_image(), saved_steps())
     (source, exit_code) = each(("exit 0", 4), ("exit 9", 1), ("pipe r0, r1\nread r0, r0, 0, 1", 1))
     expect run_command("{from_start(source)} --freeze-after 50 --save ck").exit_code == exit_code
-    expect (read_file_bytes("ck/checkpoint.img"), read_file("ck/steps.txt")) == saved
+    expect (saved_image(), saved_steps()) == saved
   })
 }
 
@@ -274,16 +285,14 @@ test "so it does if the image is damaged or linked, but a bad source comes first
     (name, contents) = (each("checkpoint.img", "v1.img"), each("damaged\n", ""))
     write_file("ck/{name}", contents)
     write_file("ck/steps.txt", "old steps")
-    if name != "checkpoint.img" {
-      main_host().run_function(() => file_details.make_symlink("v1.img", "ck/checkpoint.img"))
-    }
+    if name != "checkpoint.img" { link("v1.img", "ck/checkpoint.img") }
 
     names = names_in(".") + names_in("ck")
     options = each("", " --freeze-after 100", " --every 100 --export out")
     expect run_command("run curves.job --save ck{options}")
       == CommandResult { exit_code: 3, stderr: has_image_message("ck") }
     expect run_command("run typo --save ck{options}").exit_code == 2
-    expect read_file("ck/{name}") == contents and read_file("ck/steps.txt") == "old steps"
+    expect read_file("ck/{name}") == contents and saved_steps() == "old steps"
     expect names_in(".") + names_in("ck") == names
   })
 }
@@ -349,25 +358,21 @@ fn Obstacle.put_in_place(self) {
 
 test "whatever is in the folder, a job either gets saved or doesn't start" with scenarios {
   with_tool(() => {
-    expect run_command("run short.job --freeze-after 2 --save ck").exit_code == 0
+    freeze_short_job()
     obstacle = each(Obstacle.all)
     main_host().run_function(() => obstacle.put_in_place())
-    command = from_start("print 1, \"ran\"\nspin: jump spin")
-    result = run_command("{command} --freeze-after 50 --save ck")
+    result = run_command("{from_start(spin_job)} --freeze-after 50 --save ck")
     expect (result.exit_code, result.stdout)
-      == if obstacle.allows_save { (0, "ran") } else { (3, "") }
+      == if obstacle.allows_save { (0, "start\n") } else { (3, "") }
   })
 }
-
-const ran_job = "print 1, \"ran\\n\"\nspin: jump spin\n"
 
 fn link(target: Path, at: Path) {
   main_host().run_function(() => file_details.make_symlink(target, at))
 }
 
 fn expect_refusal(culprit: Str) {
-  write_file("a.job", ran_job)
-  command = each("run a.job", from_start(ran_job))
+  command = each("run spin.job", from_start(spin_job))
   expect_run("{command} --every 50 --freeze-after 120 --save ck", 3, "", "ptc: \"ck/{culprit}\"")
 }
 
@@ -432,10 +437,10 @@ test "a random folder is refused beforehand just if a save to it would go wrong"
     with scenarios {
   set_time_limit(120s)
   var rng = random.new(seed)
-  (earlier, image) = (images.encode(image_after(0, ran_job)), image_after(120, ran_job))
+  (earlier, image) = (image_file_after(0, spin_job), image_after(120, spin_job))
   (file, listing) = (images.encode(image), steps_of(image))
   with_tool(() => {
-    command = "{from_start(ran_job)} --every 50 --freeze-after 120 --save ck"
+    command = "{from_start(spin_job)} --every 50 --freeze-after 120 --save ck"
     for _ in 0..20 {
       uses_alias = main_host().run_function(() => layouts.fill_folder(edit rng, earlier))
       result = run_command(command)
@@ -468,27 +473,39 @@ test "a random folder is refused beforehand just if a save to it would go wrong"
 
 test "whatever fails during a save, the old image or the new one is left" with scenarios {
   with_tool(() => {
-    expect run_command("run short.job --freeze-after 2 --save ck").exit_code == 0
+    freeze_short_job()
     check_all_or_nothing("{from_start(short_job)} --freeze-after 50 --save ck", reads: ["show ck"])
   })
+}
+
+// Runs a command again and again. Its first call to the disk fails, then its second, and so on up
+// to a run in which none does.
+fn with_each_disk_call_failing(command: Str, prepare: fn(), check: fn(CommandResult)) {
+  for good_calls in 0..1000 {
+    prepare()
+    main_host().edit_disk(disk => { disk.failing_calls = [good_calls] })
+    result = run_command(command)
+    has_met_fault = main_host().edit_disk(disk => replace(edit disk.failing_calls, []).is_empty())
+    check(result)
+    if not has_met_fault { break }
+  }
 }
 
 test "whichever call to the disk fails, the exit code says which image is left" with scenarios {
   with_tool(() => {
     (early, late) = (image_after(2, short_job), image_after(50, short_job))
     var exit_codes = Set<Int>()
-    for good_calls in 0..1000 {
-      expect run_command("{from_start(short_job)} --freeze-after 2 --save ck").exit_code == 0
-      main_host().edit_disk(disk => { disk.failing_calls = [good_calls] })
-      exit_code = run_command("restore ck --freeze-after 48 --save ck").exit_code
-      has_met_fault = main_host().edit_disk(disk => replace(edit disk.failing_calls, []).is_empty())
-
-      expect read_file_bytes("ck/checkpoint.img")
-        == images.encode(if exit_code is 0 | 5 { late } else { early })
-      if exit_code == 0 { expect read_file("ck/steps.txt") == steps_of(late) }
-      exit_codes.add(exit_code)
-      if not has_met_fault { break }
-    }
+    with_each_disk_call_failing(
+      "restore ck --freeze-after 48 --save ck",
+      prepare: () => {
+        _ = output_of_freeze("{from_start(short_job)} --freeze-after 2 --save ck")
+      },
+      check: result => {
+        expect saved_image() == images.encode(if result.exit_code is 0 | 5 { late } else { early })
+        if result.exit_code == 0 { expect saved_steps() == steps_of(late) }
+        exit_codes.add(result.exit_code)
+      },
+    )
 
     expect exit_codes == Set.of([0, 2, 3, 5])
   })
@@ -497,8 +514,8 @@ test "whichever call to the disk fails, the exit code says which image is left" 
 test "if there's room for the image but not its steps, the command says that it was saved"
     with scenarios {
   with_tool(() => {
-    expect run_command("run short.job --freeze-after 2 --save ck").exit_code == 0
-    image = images.encode(image_after(50, short_job))
+    freeze_short_job()
+    image = image_file_after(50, short_job)
     main_host().edit_disk(disk => { disk.max_file_size = image.size })
 
     expect run_command("restore ck --freeze-after 48 --save ck") == CommandResult {
@@ -506,25 +523,29 @@ test "if there's room for the image but not its steps, the command says that it 
       stderr: "ptc: the image was saved, but not its steps: \"ck/steps.txt\": it's too large\n",
     }
 
-    expect read_file_bytes("ck/checkpoint.img") == image and read_file("ck/steps.txt") is none
+    expect saved_image() == image and saved_steps() is none
   })
 }
 
 const trial_failed = "nothing was saved, because the new image can't be restored: "
 
+// Its job has used up every id that an image allows, and is about to fork.
+fn image_file_with_no_ids_left() -> List<u8> {
+  var image = image_after(0, short_job)
+  image.next_pid = 1 << 62
+  images.encode(image)
+}
+
 test "an image that wouldn't read back doesn't replace the old one" with scenarios {
   with_tool(() => {
-    // This job has used up every id that an image allows, and is about to fork.
-    var image = image_after(0, short_job)
-    image.next_pid = 1 << 62
-    file = images.encode(image)
+    file = image_file_with_no_ids_left()
     write_file("ck/checkpoint.img", file)
     write_file("ck/steps.txt", "old steps")
 
     expect run_command("restore ck --freeze-after 50 --save ck")
       == CommandResult { exit_code: 3, stderr: "ptc: {trial_failed}its parts don't fit together\n" }
 
-    expect read_file_bytes("ck/checkpoint.img") == file and read_file("ck/steps.txt") == "old steps"
+    expect saved_image() == file and saved_steps() == "old steps"
     expect run_command("restore ck") == CommandResult {}
   })
 }
@@ -561,15 +582,15 @@ test "an image that fails its trial isn't saved, and the reason is restore's" wi
     write_file("bad/checkpoint.img", images.encode(freezer.freeze(flaw.job())))
     expect run_command("restore bad").stderr == "ptc: the image can't be restored: {flaw.reason}\n"
 
-    expect run_command("run short.job --freeze-after 2 --save ck").exit_code == 0
-    saved = (read_file_bytes("ck/checkpoint.img"), read_file("ck/steps.txt"))
+    freeze_short_job()
+    saved = (saved_image(), saved_steps())
     main_host().run_function(() => {
       identity = io.stat("ck") else panic("it was just saved to")
       folder = HeldFolder { path: "ck", lock: lock_folder("ck"), identity }
       expect freeze_into(folder, flaw.job()) fails :write_failed("{trial_failed}{flaw.reason}")
     })
 
-    expect (read_file_bytes("ck/checkpoint.img"), read_file("ck/steps.txt")) == saved
+    expect (saved_image(), saved_steps()) == saved
   })
 }
 
@@ -584,8 +605,8 @@ test "the trial runs none of the job, and leaves no mark on what's saved" with s
       stderr: "ptc: froze 1 process, 1 open file, 0 pipes, 0 pages into {file.size} bytes\n",
     }
 
-    expect read_file_bytes("ck/checkpoint.img") == file
-    expect read_file("ck/steps.txt") == steps_of(image)
+    expect saved_image() == file
+    expect saved_steps() == steps_of(image)
   })
 }
 
@@ -627,7 +648,7 @@ test "a new job doesn't replace an image that's saved just as it starts" with sc
 test "with --save alone, a job runs to its end" with scenarios {
   with_tool(() => {
     expect run_command("run curves.job --save ck") == CommandResult { stdout: curves_output }
-    expect read_file_bytes("ck/checkpoint.img") is none
+    expect saved_image() is none
   })
 }
 
@@ -641,7 +662,7 @@ test "a mistyped name leaves no folder behind" with scenarios {
 
 test "a folder that's held refuses other writers, but not readers" with scenarios {
   with_tool(() => {
-    expect run_command("run short.job --freeze-after 2 --save ck").exit_code == 0
+    freeze_short_job()
     _lock = main_host().run_function(() => io.lock("ck/"))
     for command in ["run curves.job", "restore ck"] {
       expect run_command("{command} --save ck")
@@ -706,8 +727,8 @@ test "a job goes on after its checkpoints, and the last one stays" with scenario
     }
 
     expect description(200, pair_job).starts_with("2 processes")
-    expect read_file_bytes("ck/checkpoint.img") == images.encode(image_after(200, pair_job))
-    expect read_file("ck/steps.txt") == steps_of(image_after(200, pair_job))
+    expect saved_image() == image_file_after(200, pair_job)
+    expect saved_steps() == steps_of(image_after(200, pair_job))
 
     command = "restore ck --every 20 --freeze-after 80 --save ck"
     expect_run(command, 0, "25 at 15\n", "checkpoint 2 at tick 60:")
@@ -754,7 +775,7 @@ test "a restored job that only waits has no checkpoint" with scenarios {
 test "checkpoints that find the disk full don't harm the job or the old image" with scenarios {
   with_tool(() => {
     expect freeze_source(pair_job, 0) == ""
-    saved = read_file_bytes("ck/checkpoint.img")
+    saved = saved_image()
     main_host().edit_disk(disk => { disk.fullness = :full })
     reason = "\"ck/checkpoint.img\": the disk is full"
     expect run_command("restore ck --every 100 --save ck") == CommandResult {
@@ -763,39 +784,32 @@ test "checkpoints that find the disk full don't harm the job or the old image" w
         + "ptc: checkpoint failed at tick 200: {reason}\n",
     }
 
-    expect read_file_bytes("ck/checkpoint.img") == saved
+    expect saved_image() == saved
   })
 }
 
 test "a checkpoint that fails its trial is reported, and the job goes on" with scenarios {
   with_tool(() => {
-    // This job has used up every id that an image allows, and is about to fork.
-    var image = image_after(0, short_job)
-    image.next_pid = 1 << 62
-    write_file("ck/checkpoint.img", images.encode(image))
+    file = image_file_with_no_ids_left()
+    write_file("ck/checkpoint.img", file)
     expect run_command("restore ck --every 50 --save ck") == CommandResult {
       stderr: "ptc: checkpoint failed at tick 50: {trial_failed}its parts don't fit together\n",
     }
 
-    expect read_file_bytes("ck/checkpoint.img") == images.encode(image)
+    expect saved_image() == file
   })
 }
 
 test "whichever call to the disk fails, only the saved checkpoints are counted" with scenarios {
   with_tool(() => {
-    command = from_start(pair_job)
+    command = "{from_start(pair_job)} --every 100 --save ck"
     var histories = Set<List<Text>>()
-    for good_calls in 0..1000 {
-      main_host().edit_disk(disk => { disk.failing_calls = [good_calls] })
-      result = run_command("{command} --every 100 --save ck")
-      has_met_fault = main_host().edit_disk(disk => replace(edit disk.failing_calls, []).is_empty())
+    with_each_disk_call_failing(command, prepare: () => {}, check: result => {
       if result.stdout != "" {
         expect (result.exit_code, result.stdout) == (0, pair_output)
         histories.add(result.stderr.lines().map(line => copy line.trim_prefix("ptc: ").cut(':').0))
       }
-
-      if not has_met_fault { break }
-    }
+    })
 
     expect histories == Set.of([
       ["checkpoint failed at tick 100", "checkpoint 1 at tick 200"],
@@ -811,7 +825,7 @@ test "if output is lost, the command stops and saves no checkpoint" with scenari
     process = start_command("run pair.job --every 100 --save ck")
     process.close_output()
     expect process.wait_for_exit(1m) == 3 and process.stderr().starts_with("ptc: output was lost")
-    expect read_file_bytes("ck/checkpoint.img") is none
+    expect saved_image() is none
   })
 }
 
@@ -821,9 +835,9 @@ test "after any crash, the folder has the last checkpoint reported or a later on
     crashed = simulate(() => run_command("restore ck --every 100 --save ck"))
     main_host().power_loss()
 
-    saved = read_file_bytes("ck/checkpoint.img")
+    saved = saved_image()
     ticks = [0, 100, 200]
-    tick = ticks.first_where(tick => saved == images.encode(image_after(tick, pair_job)))
+    tick = ticks.first_where(tick => saved == image_file_after(tick, pair_job))
       else panic("the image is of none of the checkpoints")
     for later in ticks.filter(other => other > tick) {
       expect not crashed.stderr.contains("tick {later}: {description(later, pair_job)}")
@@ -858,14 +872,12 @@ test "a bad span, or one with nowhere to save, is refused by name" with scenario
 
 test "a freeze after no time runs nothing" with scenarios {
   with_tool(() => {
-    write_file("spin.job", spin_job)
     expect output_of_freeze("run spin.job --freeze-after 0s --every 1s --save ck") == ""
-    expect read_file_bytes("ck/checkpoint.img") == images.encode(image_after(0, spin_job))
+    expect saved_image() == image_file_after(0, spin_job)
   })
 }
 
 fn start_spinning(options: Str) -> scenarios.HostProcess {
-  write_file("spin.job", spin_job)
   process = start_command("run spin.job {options}")
   wait(50ms)
   expect process.stdout() == "start\n" and process.exit_code() is none
@@ -884,7 +896,7 @@ test "a signal freezes a job that makes no system calls" with scenarios {
 test "a signal's freeze that can't be saved has the code of any other" with scenarios {
   with_tool(() => {
     process = start_spinning("--save ck")
-    image_size = images.encode(image_after(1_000_000, spin_job)).size
+    image_size = image_file_after(1_000_000, spin_job).size
     (room, exit_code) = each((image_size - 10, 3), (image_size + 10, 5))
     main_host().edit_disk(disk => { disk.max_file_size = room })
     process.signal(:term)
@@ -901,7 +913,7 @@ test "a running command holds its folder, and one that's killed leaves it free" 
 
     process.signal(:kill)
     expect process.wait_for_exit(1s) is not none
-    expect output_of_freeze("run short.job --freeze-after 2 --save ck") == ""
+    freeze_short_job()
   })
 }
 
@@ -912,7 +924,7 @@ test "a folder that's replaced is only saved to while no other command holds it"
     second = start_spinning("--save ck")
     wait(1s)
     expect first.stderr().starts_with("ptc: checkpoint failed at tick ")
-    expect first.stderr().contains("is in use") and read_file_bytes("ck/checkpoint.img") is none
+    expect first.stderr().contains("is in use") and saved_image() is none
 
     second.signal(:kill)
     first.signal(:term)
@@ -940,7 +952,6 @@ test "wherever signals stop a job, its outputs add up to the same" with scenario
 
 test "a job that makes no system calls is saved by the real clock" with scenarios {
   with_tool(() => {
-    write_file("spin.job", spin_job)
     result = run_command("run spin.job --every 1s --freeze-after 3s --save ck")
     expect (result.exit_code, result.stdout) == (0, "start\n")
     [first, second, last] = result.stderr.lines() else panic("{result.stderr}")
@@ -971,14 +982,14 @@ test "output that goes to a file is on the disk before an image is" with scenari
 
 test "if that file can't be synced, the command stops and saves nothing" with scenarios {
   with_tool(() => {
-    expect run_command("run short.job --freeze-after 2 --save ck").exit_code == 0
-    saved = read_file_bytes("ck/checkpoint.img")
+    freeze_short_job()
+    saved = saved_image()
     redirect_output("printed")
     process = start_command("{from_start(spin_job)} --every 1s --save ck")
     wait(50ms)
     main_host().edit_disk(disk => { disk.failing_syncs = 1 })
     expect process.wait_for_exit(2s) == 3 and process.stderr().starts_with("ptc: output was lost")
-    expect read_file_bytes("ck/checkpoint.img") == saved
+    expect saved_image() == saved
   })
 }
 
@@ -1180,7 +1191,7 @@ test "an export never replaces an image, whichever command saved it" with scenar
       each("run a.job --every 100 --save ck", "restore ck --save ck", "restore ck", "run a.job")
     if not command.contains("--every") { expect freeze_source(source, 100) == "" }
     expect_run("{command} --export {each("ck", "./ck/")}", 3, "", kept_image("checkpoint.img"))
-    expect read_file_bytes("ck/checkpoint.img") == images.encode(image_after(100, source))
+    expect saved_image() == image_file_after(100, source)
     expect read_file("ck/a") == ""
   })
 }
@@ -1211,13 +1222,13 @@ test "a link to the image is replaced, and the image stays" with scenarios {
     expect run_command("restore ck --export ck")
       == CommandResult { stderr: "ptc: exported 2 files\n" }
     expect read_file("ck/res") == "the job's"
-    expect read_file_bytes("ck/checkpoint.img") == images.encode(image_after(100, writer_of("res")))
+    expect saved_image() == image_file_after(100, writer_of("res"))
   })
 }
 
 test "a link that the image goes by is kept, even by way of a link outside" with scenarios {
   with_tool(() => {
-    write_file("ck/old/v1", images.encode(image_after(0, ran_job)))
+    write_file("ck/old/v1", image_file_after(0, spin_job))
     write_file("a.job", writer_of("res"))
     link("ck", "alias")
     (image_target, target, is_needed): (Str, Path, Bool) = each(
@@ -1237,9 +1248,7 @@ test "a link that the image goes by is kept, even by way of a link outside" with
 
 test "a file that only shares its name with the image's file is replaced" with scenarios {
   with_tool(() => {
-    for folder in ["ck", "ck/old"] {
-      write_file("{folder}/v1", images.encode(image_after(0, ran_job)))
-    }
+    for folder in ["ck", "ck/old"] { write_file("{folder}/v1", image_file_after(0, spin_job)) }
 
     link("ck", "alias")
     link("../alias/old/v1", "ck/checkpoint.img")
@@ -1267,7 +1276,7 @@ test "in a random folder, a name is refused just if the image can't do without i
     with scenarios {
   set_time_limit(120s)
   var rng = random.new(seed)
-  image_file = images.encode(image_after(0, ran_job))
+  image_file = image_file_after(0, spin_job)
   with_tool(() => {
     for _ in 0..20 {
       uses_alias = main_host().run_function(() => layouts.fill_folder(edit rng, image_file))
@@ -1312,7 +1321,7 @@ test "a job's steps.txt replaces the image's, which show still prints" with scen
     expect freeze_source(writer_of("steps.txt"), 100) == ""
     shown = run_command("show ck")
     expect_run("restore ck --export ck", 0, "", "exported 2 files")
-    expect read_file("ck/steps.txt") == "the job's" and run_command("show ck") == shown
+    expect saved_steps() == "the job's" and run_command("show ck") == shown
   })
 }
 
