@@ -9,6 +9,8 @@ import ./files { DiskFile }
 import ./helpers { image_after, start }
 import ./layouts
 
+// Jobs that the tests share
+
 const curves_job: [u8] = embed "../examples/curves.job"
 
 // The counts were worked out separately, by Euler's criterion.
@@ -37,6 +39,54 @@ const short_job = `
   await r0, 0
   `
 
+const spin_job = `
+  print 1, "start\n"
+  spin: add r1, r1, 1
+  jump spin
+  `
+
+const pair_job = `
+  open r8, "log", write
+  pipe r1, r2
+  fork r0
+  jeq r0, 0, child
+  close r2
+  take: read r0, r1, 0, 8
+  jeq r0, 0, end
+  load r3, 0
+  print r8, "p"
+  tell r4, r8
+  print 1, "{r3} at {r4}\n"
+  jump take
+  end: wait r0, r5
+  rest: add r6, r6, 1
+  jlt r6, 2, rest
+  print 1, "done\n"
+  exit 0
+  child: timer 0, 45, 45
+  give: await r0, 0
+  add r3, r3, 1
+  mul r4, r3, r3
+  store 0, r4
+  print r8, "cc"
+  write r0, r2, 0, 8
+  jlt r3, 6, give
+  `
+
+const pair_output = "1 at 3\n4 at 6\n9 at 9\n16 at 12\n25 at 15\n36 at 18\ndone\n"
+
+// Writes a file of this name and one named "a", and then sleeps.
+fn writer_of(name: Str) -> Text {
+  "open r1, \"{name}\", write\nprint r1, \"the job's\"\nopen r1, \"a\", write\n"
+    + "timer 0, 1000, 0\nawait r0, 0"
+}
+
+fn image_file_after(ticks: Int, source: Str) -> List<u8> {
+  images.encode(image_after(ticks, source))
+}
+
+// Helpers that run the command
+
 // Runs a test's commands on a machine that has these jobs.
 fn with_tool(scene: fn()) {
   scenarios.run(
@@ -47,16 +97,72 @@ fn with_tool(scene: fn()) {
   )
 }
 
-fn image_file_after(ticks: Int, source: Str) -> List<u8> {
-  images.encode(image_after(ticks, source))
+fn expect_run(command: Str, exit_code: Int, output: Str, error_part: Str) {
+  result = run_command(command)
+  expect (result.exit_code, result.stdout) == (exit_code, output)
+  expect result.stderr.contains(error_part)
 }
+
+fn run_source(source: Str) -> CommandResult {
+  write_file("a.job", source)
+  run_command("run a.job")
+}
+
+// Returns a command that runs a job from its first tick, and unlike `run`, may replace an image.
+fn from_start(source: Str) -> Str {
+  write_file("start/checkpoint.img", image_file_after(0, source))
+  "restore start"
+}
+
+fn output_of_freeze(command: Str) -> Text {
+  result = run_command(command)
+  expect result.exit_code == 0 and result.stderr.starts_with("ptc: froze ")
+  result.stdout
+}
+
+// Freezes a job into the folder ck, and returns what it printed.
+fn freeze_source(source: Str, ticks: Int) -> Text {
+  write_file("a.job", source)
+  output_of_freeze("run a.job --freeze-after {ticks} --save ck")
+}
+
+fn freeze_short_job(ticks: Int = 2) {
+  expect output_of_freeze("run short.job --freeze-after {ticks} --save ck") == ""
+}
+
+fn start_spinning(options: Str) -> scenarios.HostProcess {
+  process = start_command("run spin.job {options}")
+  wait(50ms)
+  expect process.stdout() == "start\n" and process.exit_code() is none
+  process
+}
+
+// Helpers that read and arrange the disk
 
 fn saved_image() -> List<u8>? { read_file_bytes("ck/checkpoint.img") }
 
 fn saved_steps() -> Text? { read_file("ck/steps.txt") }
 
-fn freeze_short_job(ticks: Int = 2) {
-  expect output_of_freeze("run short.job --freeze-after {ticks} --save ck") == ""
+fn names_in(folder: Path) -> List<Text> { main_host().run_function(() => io.list_names(folder)) }
+
+fn link(target: Path, at: Path) {
+  main_host().run_function(() => file_details.make_symlink(target, at))
+}
+
+// Moves ck's image to ck/moved, and leaves a link in its place.
+fn put_image_behind_link() {
+  io.rename("ck/checkpoint.img", "ck/moved")
+  file_details.make_symlink("moved", "ck/checkpoint.img")
+}
+
+// The scene's standard output isn't a file, so this one stands in for it.
+fn redirect_output(contents: Str) {
+  main_host().run_function(() => {
+    io.make_folders("/dev")
+    file_details.make_symlink("/here/log", "/dev/stdout")
+    io.sync_parent("/dev/stdout")
+    io.open_to_write("log").add(contents)
+  })
 }
 
 test "the example counts the points on its curves" with scenarios {
@@ -65,12 +171,7 @@ test "the example counts the points on its curves" with scenarios {
   })
 }
 
-fn run_source(source: Str) -> CommandResult {
-  write_file("a.job", source)
-  run_command("run a.job")
-}
-
-test "a job that fails, is stuck or can't be read" with scenarios {
+test "a job that fails, is stuck or can't be read says so, with its exit code" with scenarios {
   with_tool(() => {
     expect run_source("print 1, \"a\"\nexit 9")
       == CommandResult { exit_code: 1, stdout: "a", stderr: "ptc: the job exited with status 9\n" }
@@ -103,24 +204,6 @@ test "the example gives the same results over several maintenance windows" with 
     expect last.stderr == "ptc: the job has finished, so there's nothing to freeze\n"
     expect run_command("restore ck") == CommandResult { stdout: last.stdout }
   })
-}
-
-// Freezes a job into the folder ck, and returns what it printed.
-fn freeze_source(source: Str, ticks: Int) -> Text {
-  write_file("a.job", source)
-  output_of_freeze("run a.job --freeze-after {ticks} --save ck")
-}
-
-// Returns a command that runs a job from its first tick, and unlike `run`, may replace an image.
-fn from_start(source: Str) -> Str {
-  write_file("start/checkpoint.img", image_file_after(0, source))
-  "restore start"
-}
-
-fn output_of_freeze(command: Str) -> Text {
-  result = run_command(command)
-  expect result.exit_code == 0 and result.stderr.starts_with("ptc: froze ")
-  result.stdout
 }
 
 // A process shares a log with a descendant ten generations down.
@@ -280,7 +363,8 @@ test "run refuses a folder that has an image, and restore goes on from it" with 
   })
 }
 
-test "so it does if the image is damaged or linked, but a bad source comes first" with scenarios {
+test "run refuses a folder with a damaged or linked image, but reports a bad source first"
+    with scenarios {
   with_tool(() => {
     (name, contents) = (each("checkpoint.img", "v1.img"), each("damaged\n", ""))
     write_file("ck/{name}", contents)
@@ -312,7 +396,7 @@ test "bad options are refused before the job starts" with scenarios {
   })
 }
 
-test "a folder that can't be written is refused before the job starts" with scenarios {
+test "a folder for --save that can't be written is refused before the job starts" with scenarios {
   with_tool(() => {
     (command, name) = each(("run curves.job", "other"), (from_start(spin_job), "checkpoint.img"))
     write_file("ck/{name}", "old")
@@ -345,10 +429,7 @@ fn Obstacle.put_in_place(self) {
       io.rename("ck/checkpoint.img", "moved")
       file_details.make_symlink("../moved", "ck/checkpoint.img")
     }
-    :link_to_inside => {
-      io.rename("ck/checkpoint.img", "ck/moved")
-      file_details.make_symlink("moved", "ck/checkpoint.img")
-    }
+    :link_to_inside => put_image_behind_link()
     :linked_folder => {
       io.rename("ck", "moved")
       file_details.make_symlink("moved", "ck")
@@ -367,10 +448,6 @@ test "whatever is in the folder, a job either gets saved or doesn't start" with 
   })
 }
 
-fn link(target: Path, at: Path) {
-  main_host().run_function(() => file_details.make_symlink(target, at))
-}
-
 fn expect_refusal(culprit: Str) {
   command = each("run spin.job", from_start(spin_job))
   expect_run("{command} --every 50 --freeze-after 120 --save ck", 3, "", "ptc: \"ck/{culprit}\"")
@@ -386,7 +463,7 @@ test "a link that leads nowhere to save is refused before the job starts" with s
   })
 }
 
-test "so are steps that can't be removed" with scenarios {
+test "a folder whose steps can't be removed is refused before the job starts" with scenarios {
   with_tool(() => {
     write_file("ck/steps.txt/kept", "x")
     expect_refusal("steps.txt")
@@ -394,7 +471,7 @@ test "so are steps that can't be removed" with scenarios {
   })
 }
 
-test "so is an image that saving the steps would remove or cut off" with scenarios {
+test "a folder is refused if saving its steps would remove or cut off its image" with scenarios {
   with_tool(() => {
     write_file("ck/folder/kept", "x")
     link("ck", "alias")
@@ -417,7 +494,7 @@ test "so is an image that saving the steps would remove or cut off" with scenari
   })
 }
 
-test "so is a folder for --export that gets in the way" with scenarios {
+test "a folder for --export that gets in the way of a save is refused" with scenarios {
   with_tool(() => {
     (folder, culprit) = each(("checkpoint.img", "checkpoint.img"), ("steps.txt/out", "steps.txt"))
     expect_run("run curves.job --save ck --export ck/{folder}", 3, "", "ptc: \"ck/{culprit}\"")
@@ -652,7 +729,7 @@ test "with --save alone, a job runs to its end" with scenarios {
   })
 }
 
-test "a mistyped name leaves no folder behind" with scenarios {
+test "a mistyped name leaves no folder for --save" with scenarios {
   with_tool(() => {
     command = each("run typo", "restore typo", "restore ck")
     expect run_command("{command} --save ck").exit_code == 2
@@ -673,42 +750,6 @@ test "a folder that's held refuses other writers, but not readers" with scenario
       expect run_command(command).exit_code == 0
     }
   })
-}
-
-const pair_job = `
-  open r8, "log", write
-  pipe r1, r2
-  fork r0
-  jeq r0, 0, child
-  close r2
-  take: read r0, r1, 0, 8
-  jeq r0, 0, end
-  load r3, 0
-  print r8, "p"
-  tell r4, r8
-  print 1, "{r3} at {r4}\n"
-  jump take
-  end: wait r0, r5
-  rest: add r6, r6, 1
-  jlt r6, 2, rest
-  print 1, "done\n"
-  exit 0
-  child: timer 0, 45, 45
-  give: await r0, 0
-  add r3, r3, 1
-  mul r4, r3, r3
-  store 0, r4
-  print r8, "cc"
-  write r0, r2, 0, 8
-  jlt r3, 6, give
-  `
-
-const pair_output = "1 at 3\n4 at 6\n9 at 9\n16 at 12\n25 at 15\n36 at 18\ndone\n"
-
-fn expect_run(command: Str, exit_code: Int, output: Str, error_part: Str) {
-  result = run_command(command)
-  expect (result.exit_code, result.stdout) == (exit_code, output)
-  expect result.stderr.contains(error_part)
 }
 
 // How a message describes the image of a job at some tick.
@@ -850,12 +891,6 @@ test "after any crash, the folder has the last checkpoint reported or a later on
   })
 }
 
-const spin_job = `
-  print 1, "start\n"
-  spin: add r1, r1, 1
-  jump spin
-  `
-
 test "a bad span, or one with nowhere to save, is refused by name" with scenarios {
   with_tool(() => {
     expect freeze_source(spin_job, 0) == ""
@@ -875,13 +910,6 @@ test "a freeze after no time runs nothing" with scenarios {
     expect output_of_freeze("run spin.job --freeze-after 0s --every 1s --save ck") == ""
     expect saved_image() == image_file_after(0, spin_job)
   })
-}
-
-fn start_spinning(options: Str) -> scenarios.HostProcess {
-  process = start_command("run spin.job {options}")
-  wait(50ms)
-  expect process.stdout() == "start\n" and process.exit_code() is none
-  process
 }
 
 test "a signal freezes a job that makes no system calls" with scenarios {
@@ -960,16 +988,6 @@ test "a job that makes no system calls is saved by the real clock" with scenario
   })
 }
 
-// The scene's standard output isn't a file, so this one stands in for it.
-fn redirect_output(contents: Str) {
-  main_host().run_function(() => {
-    io.make_folders("/dev")
-    file_details.make_symlink("/here/log", "/dev/stdout")
-    io.sync_parent("/dev/stdout")
-    io.open_to_write("log").add(contents)
-  })
-}
-
 test "output that goes to a file is on the disk before an image is" with scenarios {
   with_tool(() => {
     redirect_output("printed")
@@ -980,7 +998,7 @@ test "output that goes to a file is on the disk before an image is" with scenari
   })
 }
 
-test "if that file can't be synced, the command stops and saves nothing" with scenarios {
+test "if the output's file can't be synced, the command stops and saves nothing" with scenarios {
   with_tool(() => {
     freeze_short_job()
     saved = saved_image()
@@ -997,8 +1015,6 @@ fn export_source(source: Str, options: Str = "") -> CommandResult {
   write_file("a.job", source)
   run_command("run a.job --export out {options}".trim())
 }
-
-fn names_in(folder: Path) -> List<Text> { main_host().run_function(() => io.list_names(folder)) }
 
 test "the example's results are exported" with scenarios {
   with_tool(() => {
@@ -1026,7 +1042,8 @@ const make_job = `
   exit 7
   `
 
-test "closed and empty files replace those of their names, and the others stay" with scenarios {
+test "closed and empty files are exported over those of their names, and others stay"
+    with scenarios {
   with_tool(() => {
     write_file("out/next.job", "print 1, \"an older file, which is longer than the new one\\n\"\n")
     write_file("out/other", "kept")
@@ -1141,7 +1158,7 @@ test "a job with no files exports none" with scenarios {
   })
 }
 
-test "a folder that can't take the files is refused before the job starts" with scenarios {
+test "a folder that can't take an export is refused before the job starts" with scenarios {
   with_tool(() => {
     expect freeze_source(pair_job, 0) == ""
     main_host().run_function(() => {
@@ -1154,7 +1171,7 @@ test "a folder that can't take the files is refused before the job starts" with 
   })
 }
 
-test "a mistyped name leaves no folder for the export" with scenarios {
+test "a mistyped name leaves no folder for --export" with scenarios {
   with_tool(() => {
     expect run_command("{each("run typo", "restore typo", "restore out")} --export out").exit_code
       == 2
@@ -1171,12 +1188,6 @@ test "if output is lost, a job's files are exported only if it's over" with scen
     expect process.wait_for_exit(1m) == 3 and process.stderr().contains("ptc: output was lost")
     expect names_in("out").has("a") == is_over
   })
-}
-
-// Writes a file of this name and one named "a", and then sleeps.
-fn writer_of(name: Str) -> Text {
-  "open r1, \"{name}\", write\nprint r1, \"the job's\"\nopen r1, \"a\", write\n"
-    + "timer 0, 1000, 0\nawait r0, 0"
 }
 
 fn kept_image(name: Str) -> Text {
@@ -1196,21 +1207,19 @@ test "an export never replaces an image, whichever command saved it" with scenar
   })
 }
 
-test "nor does it replace the image under another name" with scenarios {
+test "an export doesn't replace an image that has another name" with scenarios {
   with_tool(() => {
     name = each("moved", "CHECKPOINT.IMG")
     main_host().edit_disk(disk => { disk.ignores_case = true })
     expect freeze_source(writer_of(name), 100) == ""
-    if name == "moved" {
-      main_host().run_function(() => Obstacle.link_to_inside.put_in_place())
-    }
+    if name == "moved" { main_host().run_function(() => put_image_behind_link()) }
 
     expect_run("restore ck --export ck", 3, "", kept_image(name))
     expect run_command("restore ck") == CommandResult {}
   })
 }
 
-test "a link to the image is replaced, and the image stays" with scenarios {
+test "an export replaces a link to the image, and the image stays" with scenarios {
   with_tool(() => {
     expect freeze_source(writer_of("res"), 100) == ""
     if each(true, false) {
@@ -1226,7 +1235,7 @@ test "a link to the image is replaced, and the image stays" with scenarios {
   })
 }
 
-test "a link that the image goes by is kept, even by way of a link outside" with scenarios {
+test "an export keeps a link that the image goes by, even by way of a link outside" with scenarios {
   with_tool(() => {
     write_file("ck/old/v1", image_file_after(0, spin_job))
     write_file("a.job", writer_of("res"))
@@ -1246,7 +1255,7 @@ test "a link that the image goes by is kept, even by way of a link outside" with
   })
 }
 
-test "a file that only shares its name with the image's file is replaced" with scenarios {
+test "an export replaces a file that only shares its name with the image's file" with scenarios {
   with_tool(() => {
     for folder in ["ck", "ck/old"] { write_file("{folder}/v1", image_file_after(0, spin_job)) }
 
@@ -1272,7 +1281,7 @@ fn shows_without(name: Str) -> Bool {
   is_shown
 }
 
-test "in a random folder, a name is refused just if the image can't do without it" (seed: u32)
+test "an export to a random folder refuses just the names that the image needs" (seed: u32)
     with scenarios {
   set_time_limit(120s)
   var rng = random.new(seed)
@@ -1305,7 +1314,8 @@ test "in a random folder, a name is refused just if the image can't do without i
   })
 }
 
-test "a job's checkpoint.img is like any other file where there's no image" with scenarios {
+test "a job's checkpoint.img is exported like any other file where there's no image"
+    with scenarios {
   with_tool(() => {
     options = each("", "--save out", "--save ck --every 100")
     write_file("a.job", writer_of("checkpoint.img"))
@@ -1325,7 +1335,7 @@ test "a job's steps.txt replaces the image's, which show still prints" with scen
   })
 }
 
-test "output that a checkpoint won't print again isn't replaced" with scenarios {
+test "an export doesn't replace output that a checkpoint won't print again" with scenarios {
   with_tool(() => {
     expect freeze_source(writer_of("log"), 100) == ""
     redirect_output("printed")
@@ -1339,7 +1349,7 @@ test "output that a checkpoint won't print again isn't replaced" with scenarios 
   })
 }
 
-test "a folder that another command holds takes every file but a checkpoint.img" with scenarios {
+test "an export to another command's folder writes every file but a checkpoint.img" with scenarios {
   with_tool(() => {
     holder = start_spinning("--save out")
     expect export_source(writer_of("checkpoint.img")) == CommandResult {
@@ -1384,7 +1394,7 @@ fn Occupant.put_in_place(self) {
   }
 }
 
-test "whatever has a file's name, nothing outside the folder is written" with scenarios {
+test "whatever has a file's name, an export writes nothing outside its folder" with scenarios {
   with_tool(() => {
     write_file("outside/file", "untouched")
     occupant = each(Occupant.all)
@@ -1403,14 +1413,14 @@ test "whatever has a file's name, nothing outside the folder is written" with sc
   })
 }
 
-test "a name can't add a line to the messages" with scenarios {
+test "a file's name can't add a line to an export's messages" with scenarios {
   with_tool(() => {
     expect export_source(writer_of("é/\\nptc: x")).stderr
       == "ptc: couldn't export \"é/\\x0aptc: x\": {bad_name}\nptc: exported 1 file\n"
   })
 }
 
-test "an odd name is kept exactly, even that of another file's temporary file" with scenarios {
+test "an odd name is exported exactly, even that of another file's temporary file" with scenarios {
   with_tool(() => {
     name = each("-x", "a".repeat(255), "\u{10feff}", ".f0.08988c07b54229eb.saving~")
     expect export_source("{writer_of(name)}\nopen r1, \"f0\", write").exit_code == 0
@@ -1418,7 +1428,7 @@ test "an odd name is kept exactly, even that of another file's temporary file" w
   })
 }
 
-test "a folder that's removed while the job runs is made again" with scenarios {
+test "a folder for --export that's removed while the job runs is made again" with scenarios {
   with_tool(() => {
     write_file("a.job", "open r1, \"a\", write\nspin: add r2, r2, 1\njlt r2, 3000000, spin")
     process = start_command("run a.job --save ck --export out")
@@ -1445,7 +1455,7 @@ test "whatever fails during an export, the old file or the new one is left" with
   })
 }
 
-test "a file that can't be written leaves no part, and doesn't stop the next" with scenarios {
+test "a file whose export fails leaves no part, and doesn't stop the next" with scenarios {
   with_tool(() => {
     write_file("out/a", "old")
     write_file("a.job", "{holed_job}\nopen r1, \"b\", write\nprint r1, \"small\"")
