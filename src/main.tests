@@ -187,6 +187,29 @@ test "a job that fails, is stuck or can't be read says so, with its exit code" w
   })
 }
 
+const killed_job = `
+  div r1, -7, 2
+  mod r2, -7, 5
+  open r3, "missing", read
+  print 1, "{r1} {r2} {r3}\n"
+  fork r0
+  div r1, 1, r0
+  wait r0, r4
+  print 1, "{r0} gave {r4}\n"
+  close 9
+  `
+
+test "a process that's killed says why, and exits with 255" with scenarios {
+  with_tool(() => {
+    expect run_source(killed_job) == CommandResult {
+      exit_code: 1,
+      stdout: "-4 3 -1\nprocess 3 was killed at line 6: division by zero\n3 gave 255\n"
+        + "process 2 was killed at line 9: the descriptor isn't open\n",
+      stderr: "ptc: the job exited with status 255\n",
+    }
+  })
+}
+
 test "the example gives the same results over several maintenance windows" with scenarios {
   with_tool(() => {
     var last = run_command("run curves.job --freeze-after 150000 --save ck")
@@ -279,6 +302,111 @@ test "processes that are far apart keep two opens of one file separate" with sce
     expect freeze_source(two_modes_job, 500) == ""
     expect output_of_freeze("restore ck --freeze-after 1000 --save ck") == ""
     expect run_command("restore ck") == CommandResult { stdout: "de last 9 5 -1\nfirst 9 5\n" }
+  })
+}
+
+// At tick 200 it has a zombie, uncollected expirations and a group whose founder has exited.
+const family_job = `
+  pipe r1, r2
+  print r2, "11a1"
+  timer 1, 30, 40
+  fork r0
+  jeq r0, 0, founder
+  wait r0, r3
+  fork r0
+  jeq r0, 0, leave
+  timer 0, 1000, 0
+  await r0, 0
+  await r4, 1
+  remaining r5, 1
+  wait r0, r3
+  print 1, "reaped {r0} with {r3}, {r4} expirations, {r5} left\n"
+  exit 0
+  leave: exit 263
+  founder: setpgid r0, 0
+  fork r0
+  jne r0, 0, leave
+  timer 0, 500, 0
+  await r0, 0
+  read r0, r1, 0, 9
+  write r0, 1, 0, r0
+  getppid r5
+  getpgid r6
+  print 1, " in group {r6}, parent {r5}\n"
+  `
+
+const family_shown = `
+  3 processes, 3 open files, 1 pipe, 0 pages
+
+  process 2: parent 1, group 1, session 1
+    descriptors 0=#0 1=#0 2=#0 3=#1 4=#2
+    timer 0: 815 ticks left, interval 0, 0 uncollected
+    timer 1: 32 ticks left, interval 40, 5 uncollected
+  process 4: parent 1, group 3, session 1
+    descriptors 0=#0 1=#0 2=#0 3=#1 4=#2
+    timer 0: 311 ticks left, interval 0, 0 uncollected
+  process 5: parent 2, group 1, session 1, exited with status 7
+
+  open file #0: update the console
+  open file #1: read pipe 0, with 4 bytes unread
+  open file #2: write pipe 0, with 4 bytes unread
+
+     1  [1] open("/dev/console", update) = 0
+     2  [1] pipe() = 1, 2
+     3  [1] write(2, 4 unread bytes)
+     4  [1] dup2(1, 3)
+     5  [1] close(1)
+     6  [1] dup2(2, 4)
+     7  [1] close(2)
+     8  [1] spawn(2, inherit [0, 3, 4])
+     9  [1] spawn(4, inherit [0, 3, 4])
+    10  [1] close(4)
+    11  [1] close(3)
+    12  [1] close(0)
+    13  [2] spawn(5, inherit [])
+    14  [2] dup2(0, 1)
+    15  [2] dup2(1, 2)
+    16  [2] set_timer(0, remaining 815, interval 0, expirations 0)
+    17  [2] set_timer(1, remaining 32, interval 40, expirations 5)
+    18  [2] set_context(instruction 9, [5, 3, 4, 7, 0, 0, 0, 0, 0, 0, 0, 0, 0, 0, 0, 0])
+    19  [4] dup2(0, 1)
+    20  [4] dup2(1, 2)
+    21  [4] set_timer(0, remaining 311, interval 0, expirations 0)
+    22  [4] set_context(instruction 20, [0, 3, 4, 0, 0, 0, 0, 0, 0, 0, 0, 0, 0, 0, 0, 0])
+    23  [4] spawn(3, inherit [])  # a helper, in place of the group's founder
+    24  [3] setpgid(3)
+    25  [4] setpgid(3)
+    26  [3] exit(0)
+    27  [4] wait(3)
+    28  [5] exit(7)
+    29  [1] set_next_pid(6)
+    30  [1] set_turn(6, used 0)
+    31  [1] resume()  # once the family is found to match the image
+
+  `
+
+test "show lists a zombie, expirations and a founder's helper, and restore rebuilds them"
+    with scenarios {
+  with_tool(() => {
+    expect freeze_source(family_job, 200) == ""
+    expect run_command("show ck") == CommandResult { stdout: family_shown }
+    expect run_command("restore ck") == CommandResult {
+      stdout: "11a1 in group 3, parent 1\nreaped 5 with 7, 25 expirations, 15 left\n",
+    }
+  })
+}
+
+test "a source with an unknown label is refused, and none of it runs" with scenarios {
+  with_tool(() => {
+    write_file("typo.job", "print 1, \"never\\n\"\njump nowhere\n")
+    expect_run("run typo.job", 2, "", "nowhere")
+  })
+}
+
+test "a file that only begins like an image is refused as damaged" with scenarios {
+  with_tool(() => {
+    write_file("ck/checkpoint.img", "PTC1 and then the wrong bytes\n")
+    expect_run("restore ck", 2, "", "damaged")
   })
 }
 
