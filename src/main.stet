@@ -1,6 +1,7 @@
 // The command line. This is the only module that reaches real files.
+part command/exporting
+
 import cli
-import file_changes { SaveOptions }
 import file_details
 import file_trees
 import io
@@ -9,12 +10,9 @@ import system { Disk }
 import tasks
 import unix { FileControl, SignalKind }
 import ./assembler
-import ./exports
-import ./files { DiskFile }
 import ./freezer
 import ./images { Image }
 import ./jobs { Job }
-import ./pages { Frames }
 import ./planner
 import ./reports
 import ./restorer
@@ -80,9 +78,6 @@ Options is cli.Cli {
 
 // The folder for --save. No other command can save there until this is dropped.
 type HeldFolder { path: Path, lock: io.Lock, identity: io.Stat }
-
-// The folder for --export. If the job has checkpoints, what it printed before them has to be kept.
-type ExportFolder { path: Path, has_checkpoints: Bool }
 
 // A name in a folder. If it's a link, this means the link itself.
 type Entry { folder: Path, name: Text }
@@ -549,88 +544,6 @@ fn may_hold(folder: Path, image_file: [u8]) -> Bool {
   found == image_file
 }
 
-// A folder that won't take the files should be found out before hours of work, and not after.
-fn prepare_export(options: Options, held: HeldFolder?, is_restored: Bool) -> ExportFolder? {
-  path = (try options.export).path()
-  {
-    io.make_folders(path)
-    folder = io.Folder.open_to_edit(path)
-    if FileControl.check_write_access_in(folder.handle, "", false) is :failed(reason) {
-      fail folder.error("", reason)
-    }
-
-    // The new folder may have taken a name that a save needs.
-    if held is some(saving) { check_folder(saving.path) }
-  } catch io.Error(error) {
-    fail Failure.write_failed("{error}")
-  }
-
-  ExportFolder { path, has_checkpoints: is_restored or options.period is not none }
-}
-
-// Writes every file that it can, if the command exports.
-fn export(job: Job, destination: ExportFolder?, held: HeldFolder?) {
-  folder = destination else return
-  disk = job.machine.files.disk
-  var count = 0
-  for number in exports.order(disk) {
-    file = disk[number]
-    export_file(folder, held, job.machine.memory, file) catch failure {
-      reason: Text = match failure {
-        exports.Unfit(unfit) => unfit.message
-        io.Error(error) => "{error}"
-        Failure(in_use) => in_use.message()
-      }
-
-      Log.line("ptc: {system.unquoted_line("couldn't export \"{file.path}\": {reason}")}")
-      continue
-    }
-
-    count += 1
-  }
-
-  io.print_error("ptc: exported {count} {if count == 1 { "file" } else { "files" }}")
-  if count < disk.size { fail IncompleteExport {} }
-}
-
-// A link that has the file's name is replaced, and not followed.
-fn export_file(destination: ExportFolder, held: HeldFolder?, memory: Frames, file: DiskFile) {
-  // Nothing is written under a name that could leave the folder, or over an image that was found.
-  claim before file_changes.with_uncommitted_file_in(_, _, _, _) {
-    exports.is_one_entry(file.path) and last carries_image returned false
-  }
-
-  // The file only gets its name if every write worked, and success means that it got it.
-  claim before file_changes.PendingFile.commit(_) {
-    system.OpenFile.resize returned _ and system.OpenFile.write_at never failed
-  }
-
-  claim if succeeds { file_changes.PendingFile.commit returned _ }
-
-  exports.check(file)
-  path = destination.path
-  folder = io.Folder.open_to_edit(path) catch io.Error { reason: :missing, .. } {
-    io.Folder.open_or_create(path)
-  }
-
-  name = system.decode_file_name(file.path)
-  _lock = if name == image_name { lock_unless_held(path, held) } else { none }
-  if carries_image(Entry { folder: path, name }) { fail exports.Unfit.over_image }
-  if destination.has_checkpoints and has_output(folder, name) { fail exports.Unfit.over_output }
-
-  options = SaveOptions { mode: 0o666, overwrite: :link }
-  file_changes.with_uncommitted_file_in(folder, name, options, draft => {
-    {
-      draft.file.resize(file.size)
-      for piece in exports.pieces(memory, file) { draft.file.write_at(piece.start, piece.bytes) }
-    } catch reason {
-      fail folder.error(name, reason)
-    }
-
-    draft.commit()
-  })
-}
-
 // Without the lock, another command could save an image there once the name was found to be free.
 fn lock_unless_held(folder: Path, held: HeldFolder?) -> io.Lock? {
   if held is some(own) and is_at(folder, own.identity) { return none }
@@ -649,11 +562,6 @@ fn carries_image(entry: Entry) -> Bool {
 fn is_image(path: Path) -> Bool {
   found = io.stat(path) catch io.Error { reason: :denied | :invalid, .. } { none }
   found?.kind == :file and io.open(path).read_exact(0, images.magic.size) == images.magic
-}
-
-fn has_output(folder: io.Folder, name: Str) -> Bool {
-  output = output_file() else return false
-  output.size > 0 and folder.stat(name) is some(named) and named.is_same_file(output)
 }
 
 fn perform(command: Command, signals: SignalQueue) -> Success {
