@@ -1,12 +1,12 @@
 // The command line. This is the only module that reaches real files.
 part command/exporting
+part command/folder_checks
+part command/links
 
 import cli
-import file_details
-import file_trees
 import io
 import sockets { SignalQueue }
-import system { Disk }
+import system
 import tasks
 import unix { FileControl, SignalKind }
 import ./assembler
@@ -16,7 +16,6 @@ import ./jobs { Job }
 import ./planner
 import ./reports
 import ./restorer
-import ./routes { Route }
 import ./schedules { Period, Schedule, Span }
 
 // The only image that's saved is the one that was last taken, and its file reads back exactly.
@@ -79,9 +78,6 @@ Options is cli.Cli {
 // The folder for --save. No other command can save there until this is dropped.
 type HeldFolder { path: Path, lock: io.Lock, identity: io.Stat }
 
-// A name in a folder. If it's a link, this means the link itself.
-type Entry { folder: Path, name: Text }
-
 const output_path: Path = "/dev/stdout"
 const image_name = "checkpoint.img"
 const steps_name = "steps.txt"
@@ -102,9 +98,6 @@ type Failure =
 
 // Some of the job's files weren't exported, and each of them has been reported.
 type IncompleteExport {}
-
-// Ends a save that was only begun to see whether it could be.
-type Rehearsed {}
 
 fn Failure.message(self) -> Str {
   match self {
@@ -376,139 +369,6 @@ fn is_at(path: Path, identity: io.Stat) -> Bool {
   io.stat(path) is some(found) and found.is_same_file(identity)
 }
 
-// Even a damaged image may be all that's left of someone's work.
-fn check_no_image(folder: Path) {
-  if io.stat(image_path(folder))?.kind == :file {
-    fail Failure.write_failed(
-      "\"{folder}\" already has a {image_name}: restore it, remove the image or save elsewhere"
-    )
-  }
-}
-
-// A folder that won't take an image should be found out before hours of work, and not after.
-fn check_folder(folder: Path) {
-  // The rehearsed save never gets its name. Apart from that, it can only remove an empty folder.
-  claim Disk.publish never called
-  claim never uses files except [
-    files.read,
-    io.Folder.open_to_edit,
-    io.save_with,
-    FileControl.check_write_access_in,
-    FileControl.remove_folder_in,
-  ]
-
-  image = image_path(folder)
-  if io.stat(image)?.kind == :folder { fail io.error(image, :is_folder) }
-  opened = io.Folder.open_to_edit(folder)
-  if FileControl.check_write_access_in(opened.handle, image_name, false) is :failed(reason) {
-    fail io.error(image, reason)
-  }
-
-  if opened.stat(image_name)?.kind == :link and Disk.save_target(image) is :same {
-    fail Failure.write_failed("\"{image}\" is a link that can't be followed")
-  }
-
-  route = route_from(Entry { folder, name: image_name })
-  steps = Entry { folder, name: steps_name }
-  if image_needs(steps) or passes_temporary_name(folder, route) {
-    fail Failure.write_failed(
-      "\"{image}\" links by way of {steps_name} or a temporary file, which a save would remove"
-    )
-  }
-
-  rehearse_save(image)
-  if not route.leaves and route.entries.last() is some(end) {
-    check_removable(entry_at(folder, end))
-  }
-
-  check_removable(steps)
-}
-
-// Begins a save and drops it, so it's refused for the same reasons. Room may be made in time.
-fn rehearse_save(path: Path) {
-  io.save_with(path, _ => fail Rehearsed {}) catch failure {
-    if failure is io.Error(error) and error.reason != :full { fail io.error(path, error.reason) }
-  }
-}
-
-// rmdir first asks if a name may be removed, as another user's may not be from a sticky folder, and
-// only then what it is. All that it can remove is an empty folder.
-fn check_removable(entry: Entry) {
-  folder = io.Folder.open_to_edit(entry.folder)
-  answer = FileControl.remove_folder_in(folder.handle, system.raw_name_bytes(entry.name))
-  if answer is :failed(reason) and reason is not :missing | :not_folder {
-    fail folder.error(entry.name, reason)
-  }
-}
-
-fn entry_at(folder: Path, below: Str) -> Entry {
-  (parent, some(name)) = below.cut_last('/') else return Entry { folder, name: below }
-  Entry { folder: folder.inside(parent) else panic("a route has only plain names"), name }
-}
-
-fn Entry.path(self) -> Path { "{@folder}/{@name}" }
-
-// Returns none if it's missing or out of reach.
-fn Entry.metadata(self) -> unix.Metadata? {
-  file_details.metadata(@path(), follow: false) catch io.Error { reason: :denied | :invalid, .. } {
-    none
-  }
-}
-
-// On a disk that ignores case, an entry has other spellings than the one that's listed. Two hard
-// links are both listed.
-fn Entry.may_be(self, other: Entry) -> Bool {
-  is_alike = @name == other.name or match (@metadata(), other.metadata()) {
-    (some(first), some(second)) => first.inode == second.inode
-      and not Set.of(io.list_names(@folder)).has_all(Set.of([@name, other.name]))
-    (none, none) => @name.equals_no_case_ascii(other.name)
-    else => false
-  }
-
-  is_alike and io.is_same_file(@folder, other.folder)
-}
-
-fn route_from(start: Entry) -> Route {
-  routes.follow(io.real_path(start.folder), start.name, below => {
-    entry = entry_at(start.folder, below)
-    if entry.metadata()?.kind != :link { return none }
-    system.decode_file_name(file_details.link_target(entry.path()))
-  })
-}
-
-// The route has to start in the entry's folder.
-fn Entry.is_on(self, route: Route) -> Bool {
-  route.entries.any(below => entry_at(@folder, below).may_be(self))
-}
-
-// A route that leaves the folder can come back by a link outside. Only its last name is known then.
-fn unseen_end(folder: Path, route: Route) -> Text? {
-  if not route.leaves { return none }
-  :other(target) = Disk.save_target(image_path(folder)) else return none
-  copy (try target.split('/').last())
-}
-
-// Whether the checkpoint.img beside `entry` may no longer lead where it does, once that's replaced.
-fn image_needs(entry: Entry) -> Bool {
-  image = Entry { ..entry, name: image_name }
-  route = route_from(image)
-  if entry.is_on(route) { return true }
-  name = unseen_end(entry.folder, route) else return false
-
-  // To be on the part that can't be seen, it has to lead on to a folder or to the same end.
-  onward = route_from(entry)
-  if image.is_on(onward) { return false }
-  end = entry_at(entry.folder, onward.entries.last() else panic("a route has its first entry"))
-  if onward.leaves or end.metadata()?.kind is :link | :folder { return true }
-  Entry { ..end, name }.may_be(end) and io.stat(end.path()) == io.stat(image_path(entry.folder))
-}
-
-// Saving a file removes any leftover that has the name of its temporary file.
-fn passes_temporary_name(folder: Path, route: Route) -> Bool {
-  route.entries.any(below => file_trees.is_unfinished(below))
-    or (unseen_end(folder, route) is some(name) and file_trees.is_unfinished(name))
-}
-
 // Each file is replaced whole. The old steps go first, so they're never beside the new image.
 fn save(folder: Path, image_file: [u8], listing: Str) {
   claim before io.save(path, contents, _) {
@@ -548,20 +408,6 @@ fn may_hold(folder: Path, image_file: [u8]) -> Bool {
 fn lock_unless_held(folder: Path, held: HeldFolder?) -> io.Lock? {
   if held is some(own) and is_at(folder, own.identity) { return none }
   lock_folder(folder)
-}
-
-// Whether replacing the entry would cost its folder an image.
-fn carries_image(entry: Entry) -> Bool {
-  // This comes first, since the runtime complains if checkpoint.img is followed out of the folder.
-  // A file that can't be read may still be an image.
-  may_matter = entry.metadata()?.kind == :link or (is_image(entry.path()) catch _ { true })
-  may_matter and image_needs(entry) and is_image(image_path(entry.folder))
-}
-
-// Links that leave the folder or form a loop lead to nothing that `restore` would read.
-fn is_image(path: Path) -> Bool {
-  found = io.stat(path) catch io.Error { reason: :denied | :invalid, .. } { none }
-  found?.kind == :file and io.open(path).read_exact(0, images.magic.size) == images.magic
 }
 
 fn perform(command: Command, signals: SignalQueue) -> Success {

@@ -1,11 +1,9 @@
 // These tests run the real main on a simulated machine.
-import random
 import server/scenarios {
   CommandResult, check_all_or_nothing, check_concurrent, main_host, read_file, read_file_bytes,
   run_command, start_command, wait, write_file,
 }
 import ./helpers { image_after, start }
-import ./layouts
 
 // Jobs that the tests share
 
@@ -465,48 +463,6 @@ test "a job that ends, fails or is stuck leaves the old checkpoint alone" with s
   })
 }
 
-const laps_job = `
-  print 1, "start\n"
-  timer 0, 1000, 1000
-  lap: await r0, 0
-  add r1, r1, 1
-  print 1, "lap {r1}\n"
-  jlt r1, 4, lap
-  `
-
-fn has_image_message(folder: Str) -> Text {
-  "ptc: \"{folder}\" already has a checkpoint.img: restore it, remove the image or save elsewhere\n"
-}
-
-test "run refuses a folder that has an image, and restore goes on from it" with scenarios {
-  with_tool(() => {
-    write_file("ck/about.txt", "The folder has no image yet.\n")
-    write_file("ck/steps.txt", "Left from another job.\n")
-    expect freeze_source(laps_job, 2500) == "start\nlap 1\nlap 2\n"
-    expect run_command("run a.job --every 100 --freeze-after 500 --save ./ck/")
-      == CommandResult { exit_code: 3, stderr: has_image_message("./ck/") }
-    expect run_command("restore ck --save ck") == CommandResult { stdout: "lap 3\nlap 4\n" }
-  })
-}
-
-test "run refuses a folder with a damaged or linked image, but reports a bad source first"
-    with scenarios {
-  with_tool(() => {
-    (name, contents) = (each("checkpoint.img", "v1.img"), each("damaged\n", ""))
-    write_file("ck/{name}", contents)
-    write_file("ck/steps.txt", "old steps")
-    if name != "checkpoint.img" { link("v1.img", "ck/checkpoint.img") }
-
-    names = names_in(".") + names_in("ck")
-    options = each("", " --freeze-after 100", " --every 100 --export out")
-    expect run_command("run curves.job --save ck{options}")
-      == CommandResult { exit_code: 3, stderr: has_image_message("ck") }
-    expect run_command("run typo --save ck{options}").exit_code == 2
-    expect read_file("ck/{name}") == contents and saved_steps() == "old steps"
-    expect names_in(".") + names_in("ck") == names
-  })
-}
-
 test "bad options are refused before the job starts" with scenarios {
   with_tool(() => {
     (options, exit_code) = each(
@@ -519,158 +475,6 @@ test "bad options are refused before the job starts" with scenarios {
     )
     result = run_command("run curves.job {options}")
     expect result.exit_code == exit_code and result.stdout == ""
-  })
-}
-
-test "a folder for --save that can't be written is refused before the job starts" with scenarios {
-  with_tool(() => {
-    (command, name) = each(("run curves.job", "other"), (from_start(spin_job), "checkpoint.img"))
-    write_file("ck/{name}", "old")
-    main_host().run_function(() => file_details.chmod("ck", 0o555))
-    expect run_command("{command} --freeze-after 400000 --save ck")
-      == CommandResult { exit_code: 3, stderr: "ptc: \"ck/checkpoint.img\": access is denied\n" }
-  })
-}
-
-table Obstacle     | allows_save: Bool {
-  read_only_folder | false
-  read_only_image  | false
-  read_only_steps  | true
-  folder_as_image  | false
-  link_to_outside  | false
-  link_to_inside   | true
-  linked_folder    | true
-}
-
-fn Obstacle.put_in_place(self) {
-  match self {
-    :read_only_folder => file_details.chmod("ck", 0o555)
-    :read_only_image => file_details.chmod("ck/checkpoint.img", 0o444)
-    :read_only_steps => file_details.chmod("ck/steps.txt", 0o444)
-    :folder_as_image => {
-      io.remove("ck/checkpoint.img")
-      io.make_folders("ck/checkpoint.img")
-    }
-    :link_to_outside => {
-      io.rename("ck/checkpoint.img", "moved")
-      file_details.make_symlink("../moved", "ck/checkpoint.img")
-    }
-    :link_to_inside => put_image_behind_link()
-    :linked_folder => {
-      io.rename("ck", "moved")
-      file_details.make_symlink("moved", "ck")
-    }
-  }
-}
-
-test "whatever is in the folder, a job either gets saved or doesn't start" with scenarios {
-  with_tool(() => {
-    freeze_short_job()
-    obstacle = each(Obstacle.all)
-    main_host().run_function(() => obstacle.put_in_place())
-    result = run_command("{from_start(spin_job)} --freeze-after 50 --save ck")
-    expect (result.exit_code, result.stdout)
-      == if obstacle.allows_save { (0, "start\n") } else { (3, "") }
-  })
-}
-
-fn expect_refusal(culprit: Str) {
-  command = each("run spin.job", from_start(spin_job))
-  expect_run("{command} --every 50 --freeze-after 120 --save ck", 3, "", "ptc: \"ck/{culprit}\"")
-}
-
-test "a link that leads nowhere to save is refused before the job starts" with scenarios {
-  with_tool(() => {
-    write_file("ck/folder/kept", "x")
-    write_file("ck/locked/kept", "x")
-    main_host().run_function(() => file_details.chmod("ck/locked", 0o555))
-    link(each("old/v1.img", "folder", "folder/kept/v1.img", "locked/v1.img"), "ck/checkpoint.img")
-    expect_refusal("checkpoint.img")
-  })
-}
-
-test "a folder whose steps can't be removed is refused before the job starts" with scenarios {
-  with_tool(() => {
-    write_file("ck/steps.txt/kept", "x")
-    expect_refusal("steps.txt")
-    expect read_file("ck/steps.txt/kept") == "x"
-  })
-}
-
-test "a folder is refused if saving its steps would remove or cut off its image" with scenarios {
-  with_tool(() => {
-    write_file("ck/folder/kept", "x")
-    link("ck", "alias")
-    link("ck/steps.txt", "outside")
-    main_host().edit_disk(disk => { disk.ignores_case = true })
-    (image_target, steps_target): (Path, Path?) = each(
-      ("steps.txt", none),
-      ("STEPS.TXT", none),
-      ("/here/ck/steps.txt", none),
-      ("../alias/steps.txt", none),
-      ("../outside", none),
-      ("steps.txt", "v1.img"),
-      ("../outside", "v1.img"),
-      ("steps.txt/v1.img", "folder"),
-      (".steps.txt.931e15fc7c9b85c2.saving~", none),
-    )
-    link(image_target, "ck/checkpoint.img")
-    if steps_target is some(target) { link(target, "ck/steps.txt") }
-    expect_refusal("checkpoint.img")
-  })
-}
-
-test "a folder for --export that gets in the way of a save is refused" with scenarios {
-  with_tool(() => {
-    (folder, culprit) = each(("checkpoint.img", "checkpoint.img"), ("steps.txt/out", "steps.txt"))
-    expect_run("run curves.job --save ck --export ck/{folder}", 3, "", "ptc: \"ck/{culprit}\"")
-  })
-}
-
-fn has_saved(image_file: [u8], listing: Str) -> Bool {
-  main_host().run_function(() => {
-    (io.read("ck/checkpoint.img") == image_file
-        and io.read_text("ck/steps.txt") == listing) catch _ {
-      false
-    }
-  })
-}
-
-test "a random folder is refused beforehand just if a save to it would go wrong" (seed: u32)
-    with scenarios {
-  set_time_limit(120s)
-  var rng = random.new(seed)
-  (earlier, image) = (image_file_after(0, spin_job), image_after(120, spin_job))
-  (file, listing) = (images.encode(image), steps_of(image))
-  with_tool(() => {
-    command = "{from_start(spin_job)} --every 50 --freeze-after 120 --save ck"
-    for _ in 0..20 {
-      uses_alias = main_host().run_function(() => layouts.fill_folder(edit rng, earlier))
-      result = run_command(command)
-      if result.stdout != "" {
-        expect result.exit_code == 0 and not result.stderr.contains("failed")
-        expect has_saved(file, listing)
-        continue
-      }
-
-      expect result.exit_code == 3
-      expect ["checkpoint.img", "steps.txt"].any(name => result.stderr.contains("\"ck/{name}\""))
-
-      // What lies outside the folder can't be looked at, so it may be refused just to be safe.
-      if uses_alias { continue }
-      is_saved = main_host().run_function(() => {
-        {
-          save("ck", file, listing)
-
-          // Unlike a test, the command can't save elsewhere.
-          io.is_within("ck/checkpoint.img", "ck")
-        } catch _ {
-          false
-        }
-      })
-
-      expect not (is_saved and has_saved(file, listing))
-    }
   })
 }
 
@@ -1134,129 +938,5 @@ test "if the output's file can't be synced, the command stops and saves nothing"
     main_host().edit_disk(disk => { disk.failing_syncs = 1 })
     expect process.wait_for_exit(2s) == 3 and process.stderr().starts_with("ptc: output was lost")
     expect saved_image() == saved
-  })
-}
-
-fn kept_image(name: Str) -> Text {
-  "ptc: couldn't export \"{name}\": it would replace the folder's image\nptc: exported 1 file\n"
-}
-
-test "an export never replaces an image, whichever command saved it" with scenarios {
-  with_tool(() => {
-    source = writer_of("checkpoint.img")
-    write_file("a.job", source)
-    command =
-      each("run a.job --every 100 --save ck", "restore ck --save ck", "restore ck", "run a.job")
-    if not command.contains("--every") { expect freeze_source(source, 100) == "" }
-    expect_run("{command} --export {each("ck", "./ck/")}", 3, "", kept_image("checkpoint.img"))
-    expect saved_image() == image_file_after(100, source)
-    expect read_file("ck/a") == ""
-  })
-}
-
-test "an export doesn't replace an image that has another name" with scenarios {
-  with_tool(() => {
-    name = each("moved", "CHECKPOINT.IMG")
-    main_host().edit_disk(disk => { disk.ignores_case = true })
-    expect freeze_source(writer_of(name), 100) == ""
-    if name == "moved" { main_host().run_function(() => put_image_behind_link()) }
-
-    expect_run("restore ck --export ck", 3, "", kept_image(name))
-    expect run_command("restore ck") == CommandResult {}
-  })
-}
-
-test "an export replaces a link to the image, and the image stays" with scenarios {
-  with_tool(() => {
-    expect freeze_source(writer_of("res"), 100) == ""
-    if each(true, false) {
-      link("checkpoint.img", "ck/res")
-    } else {
-      main_host().run_function(() => file_details.make_hard_link("ck/checkpoint.img", "ck/res"))
-    }
-
-    expect run_command("restore ck --export ck")
-      == CommandResult { stderr: "ptc: exported 2 files\n" }
-    expect read_file("ck/res") == "the job's"
-    expect saved_image() == image_file_after(100, writer_of("res"))
-  })
-}
-
-test "an export keeps a link that the image goes by, even by way of a link outside" with scenarios {
-  with_tool(() => {
-    write_file("ck/old/v1", image_file_after(0, spin_job))
-    write_file("a.job", writer_of("res"))
-    link("ck", "alias")
-    (image_target, target, is_needed): (Str, Path, Bool) = each(
-      ("res", "old/v1", true),
-      ("res", "../alias/old/v1", true),
-      ("res/v1", "old", true),
-      ("old/v1", "checkpoint.img", false),
-      ("old/v1", "other", false),
-    )
-    link(system.any_path("{each("", "../alias/")}{image_target}"), "ck/checkpoint.img")
-    link(target, "ck/res")
-    expect run_command("run a.job --export ck").stderr
-      == if is_needed { kept_image("res") } else { "ptc: exported 2 files\n" }
-    expect run_command("show ck").exit_code == 0
-  })
-}
-
-test "an export replaces a file that only shares its name with the image's file" with scenarios {
-  with_tool(() => {
-    for folder in ["ck", "ck/old"] { write_file("{folder}/v1", image_file_after(0, spin_job)) }
-
-    link("ck", "alias")
-    link("../alias/old/v1", "ck/checkpoint.img")
-    write_file("a.job", writer_of("v1"))
-    expect_run("run a.job --export ck", 0, "", "exported 2 files")
-  })
-}
-
-// Whether ck's image can be shown while one of its entries is moved aside.
-fn shows_without(name: Str) -> Bool {
-  is_present = names_in("ck").has(name)
-  if is_present {
-    main_host().run_function(() => io.rename("ck/{name}", "ck/aside"))
-  }
-
-  is_shown = run_command("show ck").exit_code == 0
-  if is_present {
-    main_host().run_function(() => io.rename("ck/aside", "ck/{name}"))
-  }
-
-  is_shown
-}
-
-test "an export to a random folder refuses just the names that the image needs" (seed: u32)
-    with scenarios {
-  set_time_limit(120s)
-  var rng = random.new(seed)
-  image_file = image_file_after(0, spin_job)
-  with_tool(() => {
-    for _ in 0..20 {
-      uses_alias = main_host().run_function(() => layouts.fill_folder(edit rng, image_file))
-      name = layouts.entry_names[rng.below(layouts.entry_names.size)]
-      kind = main_host().run_function(() => io.Folder.open_to_read("ck").stat(name)?.kind)
-      shown = run_command("show ck")
-      is_needed = shown.exit_code == 0 and not shows_without(name)
-
-      write_file("a.job", writer_of(name))
-      result = run_command("run a.job --export ck")
-      refusal = CommandResult { exit_code: 3, stderr: kept_image(name) }
-      if shown.exit_code == 0 { expect run_command("show ck") == shown }
-      expect read_file_bytes("outside") == image_file and read_file_bytes("ck/spare") == image_file
-
-      // What lies outside the folder can't be looked at, so a link may be kept just to be safe.
-      if shown.exit_code == 0 and uses_alias and kind == :link and result == refusal { continue }
-      if kind == :folder {
-        expect result.exit_code == 3
-      } else if is_needed {
-        expect result == refusal
-      } else {
-        expect result == CommandResult { stderr: "ptc: exported 2 files\n" }
-        expect read_file("ck/{name}") == "the job's"
-      }
-    }
   })
 }
