@@ -2,6 +2,7 @@
 part command/exporting
 part command/folder_checks
 part command/links
+part command/locks
 
 import cli
 import io
@@ -75,9 +76,6 @@ Options is cli.Cli {
   export as "--export FOLDER"
 }
 
-// The folder for --save. No other command can save there until this is dropped.
-type HeldFolder { path: Path, lock: io.Lock, identity: io.Stat }
-
 const output_path: Path = "/dev/stdout"
 const image_name = "checkpoint.img"
 const steps_name = "steps.txt"
@@ -121,8 +119,6 @@ fn Failure.report(self) -> u8 {
 fn image_path(folder: Path) -> Path { "{folder}/checkpoint.img" }
 
 fn steps_path(folder: Path) -> Path { "{folder}/steps.txt" }
-
-fn lock_path(folder: Path) -> Path { "{folder}/" }
 
 fn load_job(path: Path) -> Job {
   source = io.read_text(path) catch error { fail Failure.bad_input("{error}") }
@@ -335,40 +331,6 @@ fn failed_trial(reason: Str) -> Failure {
   :write_failed("nothing was saved, because the new image can't be restored: {reason}")
 }
 
-// Returns none if the command doesn't save.
-fn hold_folder(options: Options, is_restored: Bool) -> HeldFolder? {
-  claim if succeeds and options.save is some(named) {
-    result is some(held) and held.path == named.path()
-  }
-
-  path = (try options.save).path()
-  {
-    io.make_folders(path)
-    lock = lock_folder(path)
-    if not is_restored { check_no_image(path) }
-    check_folder(path)
-    HeldFolder { path, lock, identity: io.stat(path) else fail io.error(path, :missing) }
-  } catch io.Error(error) {
-    fail Failure.write_failed("{error}")
-  }
-}
-
-fn lock_folder(folder: Path) -> io.Lock {
-  io.lock(lock_path(folder), wait: 0s) catch io.Error { reason: :busy, .. } {
-    fail Failure.write_failed("\"{folder}\" is in use by another command")
-  }
-}
-
-// If the folder was removed and made again, the new one may be another command's.
-fn lock_if_replaced(folder: HeldFolder) -> io.Lock? {
-  if is_at(folder.path, folder.identity) { return none }
-  lock_folder(folder.path)
-}
-
-fn is_at(path: Path, identity: io.Stat) -> Bool {
-  io.stat(path) is some(found) and found.is_same_file(identity)
-}
-
 // Each file is replaced whole. The old steps go first, so they're never beside the new image.
 fn save(folder: Path, image_file: [u8], listing: Str) {
   claim before io.save(path, contents, _) {
@@ -402,12 +364,6 @@ fn may_hold(folder: Path, image_file: [u8]) -> Bool {
   }
 
   found == image_file
-}
-
-// Without the lock, another command could save an image there once the name was found to be free.
-fn lock_unless_held(folder: Path, held: HeldFolder?) -> io.Lock? {
-  if held is some(own) and is_at(folder, own.identity) { return none }
-  lock_folder(folder)
 }
 
 fn perform(command: Command, signals: SignalQueue) -> Success {
