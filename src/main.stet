@@ -3,6 +3,7 @@ part command/exporting
 part command/folder_checks
 part command/links
 part command/locks
+part command/saves
 
 import cli
 import io
@@ -11,10 +12,8 @@ import system
 import tasks
 import unix { FileControl, SignalKind }
 import ./assembler
-import ./freezer
 import ./images { Image }
 import ./jobs { Job }
-import ./planner
 import ./reports
 import ./restorer
 import ./schedules { Period, Schedule, Span }
@@ -77,8 +76,7 @@ Options is cli.Cli {
 }
 
 const output_path: Path = "/dev/stdout"
-const image_name = "checkpoint.img"
-const steps_name = "steps.txt"
+
 const freezing_signals: [SignalKind] = [:term, :int, :hup]
 
 table Success      | exit_code: u8 {
@@ -115,10 +113,6 @@ table Failure.exit_code(self) -> u8 {
 fn Failure.report(self) -> u8 {
   io.report(@exit_code(), "ptc: {system.unquoted_line(@message())}")
 }
-
-fn image_path(folder: Path) -> Path { "{folder}/checkpoint.img" }
-
-fn steps_path(folder: Path) -> Path { "{folder}/steps.txt" }
 
 fn load_job(path: Path) -> Job {
   source = io.read_text(path) catch error { fail Failure.bad_input("{error}") }
@@ -157,11 +151,6 @@ fn show(folder: Path) {
   print("{reports.contents(image)}\n{steps_of(image)}")
 }
 
-fn steps_of(image: Image) -> Text {
-  plan = planner.plan(image) catch _ { panic("an image that was restored has a plan") }
-  reports.listing(image, plan)
-}
-
 fn print(bytes: [u8]) {
   io.write_stdout(bytes) catch error { fail lost_output(error) }
 }
@@ -190,10 +179,6 @@ fn is_unfinished(outcome: jobs.Outcome) -> Bool {
     :ended(status) => fail Failure.job_failed("the job exited with status {status}")
     :stuck => fail Failure.job_failed("the job is stuck: all of its processes are waiting")
   }
-}
-
-spec fn was_saved(path: Path) -> Bool {
-  any io.save(saved, _, _) returned _ { saved == path }
 }
 
 fn run(
@@ -270,100 +255,6 @@ fn run_until_freeze(
 
   if options.freeze_after is not none { fail Failure.nothing_to_freeze }
   none
-}
-
-fn freeze_into(folder: HeldFolder, take job: Job) {
-  // Success means that the image and its steps were written, and `write_failed` that neither was.
-  claim if succeeds {
-    was_saved(image_path(folder.path)) and was_saved(steps_path(folder.path))
-  }
-
-  claim if fails Failure.write_failed(_) { io.save never returned _ }
-
-  image = take_image(job)
-  _ = take job  // The trial's machine takes its place in memory.
-  io.print_error("ptc: froze {try_and_save(folder, image)}")
-}
-
-// Reports how it went, and returns true if the checkpoint was saved.
-fn try_checkpoint(folder: HeldFolder, job: Job, number: Int) -> Bool {
-  claim if result {
-    was_saved(image_path(folder.path)) and was_saved(steps_path(folder.path))
-  }
-
-  // A checkpoint that fails can't stop the job.
-  claim succeeds
-
-  tick = job.machine.now
-  summary = try_and_save(folder, take_image(job)) catch failure {
-    io.print_error("ptc: checkpoint failed at tick {tick}: {failure.message()}")
-    return false
-  }
-
-  io.print_error("ptc: checkpoint {number} at tick {tick}: {summary}")
-  true
-}
-
-fn take_image(job: Job) -> Image {
-  claim result == freezer.freeze(job)
-
-  freezer.freeze(job)
-}
-
-// Returns a summary of what was saved.
-fn try_and_save(folder: HeldFolder, take image: Image) -> Text {
-  file = images.encode(image)
-  _ = take image  // The one that the trial reads back takes its place in memory.
-  tried = try_restoring(file)
-  _lock = lock_if_replaced(folder) catch io.Error(error) { fail Failure.write_failed("{error}") }
-  save(folder.path, file, steps_of(tried))
-  "{reports.summary(tried)} into {file.size.with_commas()} bytes"
-}
-
-// Does all that `restore` would with the file, short of running the job, and returns its image.
-fn try_restoring(image_file: [u8]) -> Image uses nothing {
-  image = images.decode(image_file) catch damage { fail failed_trial(damage.message) }
-  _ = restorer.restore(image) catch error { fail failed_trial(error.message()) }
-  image
-}
-
-fn failed_trial(reason: Str) -> Failure {
-  :write_failed("nothing was saved, because the new image can't be restored: {reason}")
-}
-
-// Each file is replaced whole. The old steps go first, so they're never beside the new image.
-fn save(folder: Path, image_file: [u8], listing: Str) {
-  claim before io.save(path, contents, _) {
-    (path == image_path(folder) and contents == image_file) or path == steps_path(folder)
-  }
-
-  claim before io.remove(path, _) { path == steps_path(folder) }
-  claim before io.save(path, _, _) {
-    io.remove returned _
-      and (path == image_path(folder)
-        or any io.save(earlier, _, _) returned _ { earlier == image_path(folder) })
-  }
-
-  claim never uses files except [files.read, io.remove, io.save]
-
-  io.remove(steps_path(folder)) catch error { fail Failure.write_failed("{error}") }
-  io.save(image_path(folder), image_file) catch error {
-    // A save syncs the folder after its rename, so it can fail with the new file in place.
-    if not may_hold(folder, image_file) { fail Failure.write_failed("{error}") }
-    fail Failure.save_unfinished("the new image may have replaced the old one: {error}")
-  }
-
-  io.save(steps_path(folder), listing) catch error {
-    fail Failure.save_unfinished("the image was saved, but not its steps: {error}")
-  }
-}
-
-fn may_hold(folder: Path, image_file: [u8]) -> Bool {
-  found = io.read(image_path(folder)) catch error {
-    return error.reason is not :missing | :is_folder
-  }
-
-  found == image_file
 }
 
 fn perform(command: Command, signals: SignalQueue) -> Success {
