@@ -2,7 +2,9 @@
 part command/exporting
 part command/folder_checks
 part command/links
+part command/loading
 part command/locks
+part command/output
 part command/saves
 
 import cli
@@ -11,10 +13,8 @@ import sockets { SignalQueue }
 import system
 import tasks
 import unix { FileControl, SignalKind }
-import ./assembler
-import ./images { Image }
+import ./images
 import ./jobs { Job }
-import ./reports
 import ./restorer
 import ./schedules { Period, Schedule, Span }
 
@@ -75,8 +75,6 @@ Options is cli.Cli {
   export as "--export FOLDER"
 }
 
-const output_path: Path = "/dev/stdout"
-
 const freezing_signals: [SignalKind] = [:term, :int, :hup]
 
 table Success      | exit_code: u8 {
@@ -113,63 +111,6 @@ table Failure.exit_code(self) -> u8 {
 fn Failure.report(self) -> u8 {
   io.report(@exit_code(), "ptc: {system.unquoted_line(@message())}")
 }
-
-fn load_job(path: Path) -> Job {
-  source = io.read_text(path) catch error { fail Failure.bad_input("{error}") }
-  program = assembler.assemble(source) catch error {
-    fail Failure.bad_input("line {error.line}: {error.message}")
-  }
-
-  Job.start(program)
-}
-
-fn load_image(folder: Path) -> Image {
-  file = io.read(image_path(folder)) catch error { fail Failure.bad_input("{error}") }
-  images.decode(file) catch damage { fail unusable(damage.message) }
-}
-
-// A mistyped name is refused before a folder is made for --save.
-fn check_exists(folder: Path) {
-  found = io.stat(folder) catch error { fail Failure.bad_input("{error}") }
-  if found is none {
-    fail Failure.bad_input("{io.error(image_path(folder), :missing)}")
-  }
-}
-
-fn unusable(reason: Str) -> Failure { :bad_input("the image can't be restored: {reason}") }
-
-fn restore_job(image: Image) -> Job {
-  restorer.restore(image) catch error { fail unusable(error.message()) }
-}
-
-// The image is dropped here, so it takes no memory while the job runs.
-fn resume(folder: Path) -> Job { restore_job(load_image(folder)) }
-
-fn show(folder: Path) {
-  image = load_image(folder)
-  _ = restore_job(image)  // Only steps that work are shown.
-  print("{reports.contents(image)}\n{steps_of(image)}")
-}
-
-fn print(bytes: [u8]) {
-  io.write_stdout(bytes) catch error { fail lost_output(error) }
-}
-
-// If the output goes to a file, a power cut mustn't leave it behind the image. A file that this
-// user can't open again, or whose disk can't sync it, is no reason to give up a save.
-fn sync_output() {
-  if output_file() is none { return }
-  io.sync(output_path) catch error {
-    if error.reason is not :denied | :unsupported | :invalid { fail lost_output(error) }
-  }
-}
-
-fn output_file() -> io.Stat? {
-  found = io.stat(output_path) catch _ { return none }
-  if found?.kind == :file { found } else { none }
-}
-
-fn lost_output(error: io.Error) -> Failure { :write_failed("output was lost: {error}") }
 
 // Returns true if the job has more to do, and false if it has succeeded.
 fn is_unfinished(outcome: jobs.Outcome) -> Bool {
