@@ -1,22 +1,22 @@
 // The command line. This is the only module that reaches real files.
+part command/endings
 part command/exporting
 part command/folder_checks
 part command/links
 part command/loading
 part command/locks
 part command/output
+part command/running
 part command/saves
 
 import cli
 import io
 import sockets { SignalQueue }
-import system
 import tasks
 import unix { FileControl, SignalKind }
 import ./images
-import ./jobs { Job }
 import ./restorer
-import ./schedules { Period, Schedule, Span }
+import ./schedules { Period, Span }
 
 // The only image that's saved is the one that was last taken, and its file reads back exactly.
 claim before save(_, image_file, _) {
@@ -76,127 +76,6 @@ Options is cli.Cli {
 }
 
 const freezing_signals: [SignalKind] = [:term, :int, :hup]
-
-table Success      | exit_code: u8 {
-  as_asked         | 0
-  frozen_by_signal | 6
-}
-
-// The ways that a command can fail. Those that hold a text hold the message for the user.
-type Failure =
-  | job_failed(Text)
-  | bad_input(Text)
-  | write_failed(Text)  // The folder still has its old image.
-  | nothing_to_freeze
-  | save_unfinished(Text)  // The new image has replaced the old one, or may have.
-
-// Some of the job's files weren't exported, and each of them has been reported.
-type IncompleteExport {}
-
-fn Failure.message(self) -> Str {
-  match self {
-    :job_failed(text) | :bad_input(text) | :write_failed(text) | :save_unfinished(text) => text
-    :nothing_to_freeze => "the job has finished, so there's nothing to freeze"
-  }
-}
-
-table Failure.exit_code(self) -> u8 {
-  :job_failed(_)      => 1
-  :bad_input(_)       => 2
-  :write_failed(_)    => 3
-  :nothing_to_freeze  => 4
-  :save_unfinished(_) => 5
-}
-
-fn Failure.report(self) -> u8 {
-  io.report(@exit_code(), "ptc: {system.unquoted_line(@message())}")
-}
-
-// Returns true if the job has more to do, and false if it has succeeded.
-fn is_unfinished(outcome: jobs.Outcome) -> Bool {
-  match outcome {
-    :time_up => true
-    :ended(0) => false
-    :ended(status) => fail Failure.job_failed("the job exited with status {status}")
-    :stuck => fail Failure.job_failed("the job is stuck: all of its processes are waiting")
-  }
-}
-
-fn run(
-  take job: Job,
-  held: HeldFolder?,
-  destination: ExportFolder?,
-  options: Options,
-  started: MonotonicTime,
-  signals: SignalQueue,
-) -> Success {
-  // If a freeze was asked for, by an option or by a signal, success means that it was saved.
-  claim if succeeds and held is some(folder) {
-    (any freeze_into(used, _) returned _ { used.path == folder.path })
-      or (options.freeze_after is none and result == :as_asked)
-  }
-
-  // A freeze exports nothing, and any other success has exported.
-  claim if freeze_into called { export never called }
-  claim if succeeds { freeze_into called or export returned _ }
-
-  frozen = run_until_freeze(edit job, held, options, started, signals) catch failure {
-    if job.is_over() {
-      export(job, destination, held) catch incomplete {
-        _ = failure.report()
-        fail incomplete
-      }
-    }
-
-    fail failure
-  }
-
-  if held is some(folder) and frozen is some(success) {
-    freeze_into(folder, job)
-    return success
-  }
-
-  export(job, destination, held)
-  :as_asked
-}
-
-// Returns what a freeze would count as, once one is due, or none if the job has succeeded.
-fn run_until_freeze(
-  edit job: Job,
-  held: HeldFolder?,
-  options: Options,
-  started: MonotonicTime,
-  signals: SignalQueue,
-) -> Success? {
-  claim export_file never called
-
-  folder = held else {
-    _ = is_unfinished(job.run(none, print))
-    return none
-  }
-
-  var schedule = Schedule.new(options.freeze_after, options.period, started, Clock.monotonic())
-  var checkpoint_count = 0, is_signaled = false
-  loop {
-    // Signals are only read here, so one that comes during a restoration or a save waits for it.
-    outcome = job.run_or_pause(schedule.next_stop(job), print, running => {
-      is_signaled = signals.next(wait: 0s) is not none
-      is_signaled or schedule.due(running, Clock.monotonic()) is not none
-    })
-
-    if not is_unfinished(outcome) { break }
-    due = schedule.due(job, Clock.monotonic())
-    if not is_signaled and due is none { continue }
-    sync_output()
-    if is_signaled { return :frozen_by_signal }
-    if due == :freeze { return :as_asked }
-    if try_checkpoint(folder, job, checkpoint_count + 1) { checkpoint_count += 1 }
-    schedule.note_attempt(job, Clock.monotonic())
-  }
-
-  if options.freeze_after is not none { fail Failure.nothing_to_freeze }
-  none
-}
 
 fn perform(command: Command, signals: SignalQueue) -> Success {
   // A new job is only saved to a folder that was found to have no image.
