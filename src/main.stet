@@ -114,10 +114,8 @@ fn Command.may_save(self) -> Bool {
 
 fn exit_code_of(command: Command, signals: SignalQueue) -> u8 {
   success = perform(command, signals) catch failure {
-    return match failure {
-      Failure(unreported) => unreported.report()
-      IncompleteExport(_) => 3
-    }
+    failure.report()
+    return failure.exit_code()
   }
 
   success.exit_code

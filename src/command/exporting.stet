@@ -54,7 +54,7 @@ fn export(job: Job, destination: ExportFolder?, held: HeldFolder?) {
   }
 
   io.print_error("ptc: exported {count} {if count == 1 { "file" } else { "files" }}")
-  if count < disk.size { fail IncompleteExport {} }
+  if count < disk.size { fail Failure.export_incomplete }
 }
 
 // A link that has the file's name is replaced, and not followed.

@@ -2,9 +2,13 @@
 part of main
 
 import sockets { SignalQueue }
-import /src/jobs { Job }
+import /src/jobs { Job, Outcome }
 import /src/schedules { Schedule }
 
+// Why a job stopped, if nothing failed. A freeze holds how the command ends once it's saved.
+type Stop = job_succeeded | freeze_due(Success)
+
+// A job that's frozen is saved, and one that's over is exported, even if it failed.
 fn run(
   take job: Job,
   held: HeldFolder?,
@@ -23,10 +27,11 @@ fn run(
   claim if freeze_into called { export never called }
   claim if succeeds { freeze_into called or export returned _ }
 
-  frozen = run_until_freeze(edit job, held, options, started, signals) catch failure {
+  stop = run_until_stop(edit job, held, options, started, signals) catch failure {
     if job.is_over() {
+      // If the export fails too, both are reported, and the export decides the exit code.
       export(job, destination, held) catch incomplete {
-        _ = failure.report()
+        failure.report()
         fail incomplete
       }
     }
@@ -34,28 +39,30 @@ fn run(
     fail failure
   }
 
-  if held is some(folder) and frozen is some(success) {
-    freeze_into(folder, job)
-    return success
+  match stop {
+    :job_succeeded => {
+      export(job, destination, held)
+      :as_asked
+    }
+    :freeze_due(success) => {
+      freeze_into(held else panic("a freeze is only due with --save"), job)
+      success
+    }
   }
-
-  export(job, destination, held)
-  :as_asked
 }
 
-// Returns what a freeze would count as, once one is due, or none if the job has succeeded.
-fn run_until_freeze(
+fn run_until_stop(
   edit job: Job,
   held: HeldFolder?,
   options: Options,
   started: MonotonicTime,
   signals: SignalQueue,
-) -> Success? {
+) -> Stop {
   claim export_file never called
 
   folder = held else {
-    _ = is_unfinished(job.run(none, print))
-    return none
+    check_outcome(job.run(none, print))
+    return :job_succeeded
   }
 
   var schedule = Schedule.new(options.freeze_after, options.period, started, Clock.monotonic())
@@ -67,25 +74,26 @@ fn run_until_freeze(
       is_signaled or schedule.due(running, Clock.monotonic()) is not none
     })
 
-    if not is_unfinished(outcome) { break }
+    check_outcome(outcome)
+    if outcome is :ended(_) { break }
+
     due = schedule.due(job, Clock.monotonic())
     if not is_signaled and due is none { continue }
     sync_output()
-    if is_signaled { return :frozen_by_signal }
-    if due == :freeze { return :as_asked }
+    if is_signaled { return :freeze_due(:frozen_by_signal) }
+    if due == :freeze { return :freeze_due(:as_asked) }
     if try_checkpoint(folder, job, checkpoint_count + 1) { checkpoint_count += 1 }
     schedule.note_attempt(job, Clock.monotonic())
   }
 
   if options.freeze_after is not none { fail Failure.nothing_to_freeze }
-  none
+  :job_succeeded
 }
 
-// Returns true if the job has more to do, and false if it has succeeded.
-fn is_unfinished(outcome: jobs.Outcome) -> Bool {
+// A job that has failed or is stuck fails the command.
+fn check_outcome(outcome: Outcome) {
   match outcome {
-    :time_up => true
-    :ended(0) => false
+    :time_up | :ended(0) => {}
     :ended(status) => fail Failure.job_failed("the job exited with status {status}")
     :stuck => fail Failure.job_failed("the job is stuck: all of its processes are waiting")
   }
