@@ -75,6 +75,9 @@ Options is cli.Cli {
   export as "--export FOLDER"
 }
 
+// Where a command's job comes from.
+type Origin = source(file: Path) | image(folder: Path)
+
 const freezing_signals: [SignalKind] = [:term, :int, :hup]
 
 fn perform(command: Command, signals: SignalQueue) -> Success {
@@ -84,23 +87,36 @@ fn perform(command: Command, signals: SignalQueue) -> Success {
       or any io.stat(path) returned found { path == image_path(folder) and found?.kind != :file }
   }
 
-  started = Clock.monotonic()
   match command {
-    :run(source, options) => {
-      job = load_job(source.path())
-      held = hold_folder(options, is_restored: false)
-      run(job, held, prepare_export(options, held, is_restored: false), options, started, signals)
-    }
-    :restore(folder, options) => {
-      // The image is only read under the lock, or another command could save a later one meanwhile.
-      check_exists(folder.path())
-      held = hold_folder(options, is_restored: true)
-      job = resume(folder.path())
-      run(job, held, prepare_export(options, held, is_restored: true), options, started, signals)
-    }
+    :run(source, options) => launch(:source(source.path()), options, signals)
+    :restore(folder, options) => launch(:image(folder.path()), options, signals)
     :show(folder) => {
       show(folder.path())
       :as_asked
+    }
+  }
+}
+
+// Gets a job and its folders ready, and runs it.
+fn launch(origin: Origin, options: Options, signals: SignalQueue) -> Success {
+  started = Clock.monotonic()
+  (job, held) = load_and_hold(origin, options)
+  has_checkpoints = origin is :image(_) or options.period is not none
+  destination = prepare_export(options, held, has_checkpoints)
+  run(job, held, destination, options, started, signals)
+}
+
+fn load_and_hold(origin: Origin, options: Options) -> (Job, HeldFolder?) {
+  match origin {
+    :source(file) => {
+      job = load_job(file)  // A bad source is refused before a folder is made.
+      (job, hold_folder(options, old_image: :refuse))
+    }
+    :image(folder) => {
+      // The image is only read under the lock, or another command could save a later one meanwhile.
+      check_exists(folder)
+      held = hold_folder(options, old_image: :replace)
+      (resume(folder), held)
     }
   }
 }

@@ -14,7 +14,7 @@ import /src/pages { Frames }
 type ExportFolder { path: Path, has_checkpoints: Bool }
 
 // A folder that won't take the files should be found out before hours of work, and not after.
-fn prepare_export(options: Options, held: HeldFolder?, is_restored: Bool) -> ExportFolder? {
+fn prepare_export(options: Options, held: HeldFolder?, has_checkpoints: Bool) -> ExportFolder? {
   path = (try options.export).path()
   {
     io.make_folders(path)
@@ -29,7 +29,7 @@ fn prepare_export(options: Options, held: HeldFolder?, is_restored: Bool) -> Exp
     fail Failure.write_failed("{error}")
   }
 
-  ExportFolder { path, has_checkpoints: is_restored or options.period is not none }
+  ExportFolder { path, has_checkpoints }
 }
 
 // Writes every file that it can, if the command exports.

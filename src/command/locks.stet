@@ -6,8 +6,11 @@ import io
 // The folder for --save. No other command can save there until this is dropped.
 type HeldFolder { path: Path, lock: io.Lock, identity: io.Stat }
 
+// What a command does about an image that's already in the folder for --save.
+type OldImage = refuse | replace
+
 // Returns none if the command doesn't save.
-fn hold_folder(options: Options, is_restored: Bool) -> HeldFolder? {
+fn hold_folder(options: Options, old_image: OldImage) -> HeldFolder? {
   claim if succeeds and options.save is some(named) {
     result is some(held) and held.path == named.path()
   }
@@ -16,7 +19,7 @@ fn hold_folder(options: Options, is_restored: Bool) -> HeldFolder? {
   {
     io.make_folders(path)
     lock = lock_folder(path)
-    if not is_restored { check_no_image(path) }
+    if old_image is :refuse { check_no_image(path) }
     check_folder(path)
     HeldFolder { path, lock, identity: io.stat(path) else fail io.error(path, :missing) }
   } catch io.Error(error) {
