@@ -1,4 +1,4 @@
-// The command line. This is the only module that reaches real files.
+// The command line. With its parts, this is the only module that reaches real files.
 part command/endings
 part command/exporting
 part command/folder_checks
@@ -14,30 +14,17 @@ import io
 import sockets { SignalQueue }
 import tasks
 import unix { FileControl, SignalKind }
-import ./images
-import ./restorer
+import ./jobs { Job }
 import ./schedules { Period, Span }
 
-// The only image that's saved is the one that was last taken, and its file reads back exactly.
-claim before save(_, image_file, _) {
-  last take_image returned image
-    and images.decode(image_file) succeeds
-    and images.decode(image_file) == image
-}
+// A rule for the whole program has to be in this file. command/saves.stet spells these four out.
+claim before save(_, image_file, _) { is_last_image_taken(image_file) }
+claim before save(_, image_file, _) { can_be_restored(image_file) }
+claim before save(_, _, _) { no_output_was_lost() }
+claim before save(folder, _, _) { was_locked(folder) }
 
-// Nothing is removed or replaced for the sake of a file that can't be restored.
-claim before save(_, image_file, _) {
-  images.decode(image_file) returns image and restorer.restore(image) succeeds
-}
-
-// No image is taken while the job has output to hand over, nor saved once any has been lost.
+// No image is taken while the job has output to hand over.
 claim before take_image(job) { job.machine.files.console.is_empty() }
-claim before save(_, _, _) { io.write_stdout never failed and sync_output never failed }
-
-// Only a command that got a folder's lock saves to it.
-claim before save(folder, _, _) {
-  any io.lock(locked, _, _) returned _ { locked == lock_path(folder) }
-}
 
 claim never uses files except [
   files.read,

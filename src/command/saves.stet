@@ -10,12 +10,14 @@ import /src/planner
 import /src/reports
 import /src/restorer
 
-const image_name = "checkpoint.img"
-const steps_name = "steps.txt"
+// These have to be Literals. A plain text would go into a path as data, and then a save wouldn't
+// follow a link of that name.
+const image_name: Literal = "checkpoint.img"
+const steps_name: Literal = "steps.txt"
 
-fn image_path(folder: Path) -> Path { "{folder}/checkpoint.img" }
+fn image_path(folder: Path) -> Path { "{folder}/{image_name}" }
 
-fn steps_path(folder: Path) -> Path { "{folder}/steps.txt" }
+fn steps_path(folder: Path) -> Path { "{folder}/{steps_name}" }
 
 spec fn was_saved(path: Path) -> Bool {
   any io.save(saved, _, _) returned _ { saved == path }
@@ -83,6 +85,28 @@ fn failed_trial(reason: Str) -> Failure {
 fn steps_of(image: Image) -> Text {
   plan = planner.plan(image) catch _ { panic("an image that was restored has a plan") }
   reports.listing(image, plan)
+}
+
+// The next four hold before every call of `save`. main.stet claims that of the whole program.
+
+// The only image that's saved is the one that was last taken, and its file reads back exactly.
+spec fn is_last_image_taken(image_file: [u8]) -> Bool {
+  last take_image returned image
+    and images.decode(image_file) returns read_back
+    and read_back == image
+}
+
+// Nothing is removed or replaced for the sake of a file that can't be restored.
+spec fn can_be_restored(image_file: [u8]) -> Bool {
+  images.decode(image_file) returns image and restorer.restore(image) succeeds
+}
+
+// No image is saved once any output has been lost.
+spec fn no_output_was_lost() -> Bool { io.write_stdout never failed and sync_output never failed }
+
+// Only a command that got a folder's lock saves to it.
+spec fn was_locked(folder: Path) -> Bool {
+  any io.lock(locked, _, _) returned _ { locked == lock_path(folder) }
 }
 
 // Each file is replaced whole. The old steps go first, so they're never beside the new image.
