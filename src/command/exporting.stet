@@ -78,7 +78,7 @@ fn export_file(destination: ExportFolder, held: HeldFolder?, memory: Frames, fil
   }
 
   name = system.decode_file_name(file.path)
-  _lock = if name == image_name { lock_unless_held(path, held) } else { none }
+  _lock = if name == image_entry(path).name { lock_unless_held(path, held) } else { none }
   if carries_image(Entry { folder: path, name }) { fail exports.Unfit.over_image }
   if destination.has_checkpoints and has_output(folder, name) { fail exports.Unfit.over_output }
 

@@ -8,8 +8,9 @@ import unix { FileControl }
 // Even a damaged image may be all that's left of someone's work.
 fn check_no_image(folder: Path) {
   if io.stat(image_path(folder))?.kind == :file {
+    name = image_entry(folder).name
     fail Failure.write_failed(
-      "\"{folder}\" already has a {image_name}: restore it, remove the image or save elsewhere"
+      "\"{folder}\" already has a {name}: restore it, remove the image or save elsewhere"
     )
   }
 }
@@ -28,20 +29,21 @@ fn check_folder(folder: Path) {
 
   image = image_path(folder)
   if io.stat(image)?.kind == :folder { fail io.error(image, :is_folder) }
+  name = image_entry(folder).name
   opened = io.Folder.open_to_edit(folder)
-  if FileControl.check_write_access_in(opened.handle, image_name, false) is :failed(reason) {
+  if FileControl.check_write_access_in(opened.handle, name, false) is :failed(reason) {
     fail io.error(image, reason)
   }
 
-  if opened.stat(image_name)?.kind == :link and Disk.save_target(image) is :same {
+  if opened.stat(name)?.kind == :link and Disk.save_target(image) is :same {
     fail Failure.write_failed("\"{image}\" is a link that can't be followed")
   }
 
-  route = route_from(Entry { folder, name: image_name })
-  steps = Entry { folder, name: steps_name }
+  route = route_from(image_entry(folder))
+  steps = steps_entry(folder)
   if image_needs(steps) or passes_temporary_name(folder, route) {
     fail Failure.write_failed(
-      "\"{image}\" links by way of {steps_name} or a temporary file, which a save would remove"
+      "\"{image}\" links by way of {steps.name} or a temporary file, which a save would remove"
     )
   }
 

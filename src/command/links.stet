@@ -62,7 +62,7 @@ fn unseen_end(folder: Path, route: Route) -> Text? {
 
 // Whether the checkpoint.img beside `entry` may no longer lead where it does, once that's replaced.
 fn image_needs(entry: Entry) -> Bool {
-  image = Entry { ..entry, name: image_name }
+  image = image_entry(entry.folder)
   route = route_from(image)
   if entry.is_on(route) { return true }
   name = unseen_end(entry.folder, route) else return false

@@ -10,14 +10,17 @@ import /src/planner
 import /src/reports
 import /src/restorer
 
-// These have to be Literals. A plain text would go into a path as data, and then a save wouldn't
-// follow a link of that name.
-const image_name: Literal = "checkpoint.img"
-const steps_name: Literal = "steps.txt"
+// Only these two paths spell out the files' names. A name that's put into a path as text counts as
+// data, and a save wouldn't follow a link there.
+fn image_path(folder: Path) -> Path { "{folder}/checkpoint.img" }
 
-fn image_path(folder: Path) -> Path { "{folder}/{image_name}" }
+fn steps_path(folder: Path) -> Path { "{folder}/steps.txt" }
 
-fn steps_path(folder: Path) -> Path { "{folder}/{steps_name}" }
+fn image_entry(folder: Path) -> Entry { Entry { folder, name: name_of(image_path(folder)) } }
+
+fn steps_entry(folder: Path) -> Entry { Entry { folder, name: name_of(steps_path(folder)) } }
+
+fn name_of(file: Path) -> Text { "{file.name() else panic("a file's path ends in its name")}" }
 
 spec fn was_saved(path: Path) -> Bool {
   any io.save(saved, _, _) returned _ { saved == path }
