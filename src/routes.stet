@@ -4,21 +4,48 @@
 
 const max_links = 40  // Linux takes any more for a loop.
 
-pub data Route {
-  entries: List<Text>,  // the links and folders on the way, and its end, as paths in the folder
-  leaves: Bool,         // whether it goes on outside the folder, where the rest can't be seen
+// A name in a folder, or somewhere below it. If it's a link, this means the link itself.
+pub data FolderEntry {
+  folder: Path,
+  subfolders: List<Text> = [],  // the way down from `folder`, with no links
+  name: Text,
 }
 
-// `folder` is an absolute path with no links. `target_of` returns none unless an entry is a link.
-pub fn follow<E>(folder: Str, name: Str, target_of: fn(Str) -> Text? fails E) -> Route fails E {
-  top = names_in(folder)
-  var at = copy top, ahead = names_in(name).reversed(), entries = List<Text>(), link_count = 0
+pub fn FolderEntry.parent(self) -> Path {
+  if @subfolders.is_empty() { return @folder }
+  @folder.inside(@subfolders.join("/")) else panic("a route has only plain names")
+}
+
+pub fn FolderEntry.path(self) -> Path { "{@parent()}/{@name}" }
+
+pub fn FolderEntry.relative_path(self) -> Text { (@subfolders + [@name]).join("/") }
+
+pub data Route {
+  entries: List<FolderEntry>,  // its start, the links and folders on the way, and its end
+  leaves: Bool,                // whether it goes on outside the folder, where it can't be seen
+}
+
+pub fn Route.last_entry(self) -> FolderEntry {
+  @entries.last() else panic("a route has its first entry")
+}
+
+// `real_folder` is the start's folder, as an absolute path with no links. `target_of` returns none
+// unless an entry is a link.
+pub fn follow<E>(
+  start: FolderEntry,
+  real_folder: Str,
+  target_of: fn(FolderEntry) -> Text? fails E,
+) -> Route fails E {
+  top = names_in(real_folder)
+  var at = top + start.subfolders, ahead: List<Text> = [start.name]
+  var entries = List<FolderEntry>(), link_count = 0
   while link_count <= max_links and ahead.pop() is some(next) {
     if next == ".." { _ = at.pop() } else { at.push(next) }
     if top.first_items(at.size) == at { continue }
     if at.first_items(top.size) != top { return Route { entries, leaves: true } }
 
-    entry = at[top.size..].join("/")
+    last = at.size - 1
+    entry = FolderEntry { folder: start.folder, subfolders: at[top.size..last], name: at[last] }
     entries.push(entry)
     target = target_of(entry) else continue
     link_count += 1

@@ -1,10 +1,11 @@
 // Follows the name a in the folder /x/ck, whose links are written as in "a>b b>c".
 fn followed(links: Str) -> (Text, Bool) {
-  route = follow("/x/ck", "a", entry => {
-    links.words().filter_map(link => copy (try link.strip_prefix("{entry}>"))).first()
+  route = follow(FolderEntry { folder: "ck", name: "a" }, "/x/ck", entry => {
+    prefix = "{entry.relative_path()}>"
+    links.words().filter_map(link => copy (try link.strip_prefix(prefix))).first()
   })
 
-  (route.entries.join(" "), route.leaves)
+  (route.entries.map(entry => entry.relative_path()).join(" "), route.leaves)
 }
 
 test followed {

@@ -9,6 +9,7 @@ import /src/exports
 import /src/files { DiskFile }
 import /src/jobs { Job }
 import /src/pages { Frames }
+import /src/routes { FolderEntry }
 
 // The folder for --export. If the job has checkpoints, what it printed before them has to be kept.
 type ExportFolder { path: Path, has_checkpoints: Bool }
@@ -61,7 +62,7 @@ fn export(job: Job, destination: ExportFolder?, held: HeldFolder?) {
 fn export_file(destination: ExportFolder, held: HeldFolder?, memory: Frames, file: DiskFile) {
   // Nothing is written under a name that could leave the folder, or over an image that was found.
   claim before file_changes.with_uncommitted_file_in(_, _, _, _) {
-    exports.is_one_entry(file.path) and last carries_image returned false
+    exports.is_one_entry(file.path) and last export_would_lose_image returned false
   }
 
   // The file only gets its name if every write worked, and success means that it got it.
@@ -79,7 +80,7 @@ fn export_file(destination: ExportFolder, held: HeldFolder?, memory: Frames, fil
 
   name = system.decode_file_name(file.path)
   _lock = if name == image_entry(path).name { lock_unless_held(path, held) } else { none }
-  if carries_image(Entry { folder: path, name }) { fail exports.Unfit.over_image }
+  if export_would_lose_image(FolderEntry { folder: path, name }) { fail exports.Unfit.over_image }
   if destination.has_checkpoints and has_output(folder, name) { fail exports.Unfit.over_output }
 
   options = SaveOptions { mode: 0o666, overwrite: :link }

@@ -4,6 +4,7 @@ part of main
 import io
 import system { Disk }
 import unix { FileControl }
+import /src/routes { FolderEntry }
 
 // Even a damaged image may be all that's left of someone's work.
 fn check_no_image(folder: Path) {
@@ -39,19 +40,16 @@ fn check_folder(folder: Path) {
     fail Failure.write_failed("\"{image}\" is a link that can't be followed")
   }
 
-  route = route_from(image_entry(folder))
   steps = steps_entry(folder)
-  if image_needs(steps) or passes_temporary_name(folder, route) {
+  if save_would_lose_image(folder) {
     fail Failure.write_failed(
       "\"{image}\" links by way of {steps.name} or a temporary file, which a save would remove"
     )
   }
 
   rehearse_save(image)
-  if not route.leaves and route.entries.last() is some(end) {
-    check_removable(entry_at(folder, end))
-  }
-
+  route = route_from(image_entry(folder))
+  if not route.leaves { check_removable(route.last_entry()) }
   check_removable(steps)
 }
 
@@ -67,8 +65,8 @@ fn rehearse_save(path: Path) {
 
 // rmdir first asks if a name may be removed, as another user's may not be from a sticky folder, and
 // only then what it is. All that it can remove is an empty folder.
-fn check_removable(entry: Entry) {
-  folder = io.Folder.open_to_edit(entry.folder)
+fn check_removable(entry: FolderEntry) {
+  folder = io.Folder.open_to_edit(entry.parent())
   answer = FileControl.remove_folder_in(folder.handle, system.raw_name_bytes(entry.name))
   if answer is :failed(reason) and reason is not :missing | :not_folder {
     fail folder.error(entry.name, reason)

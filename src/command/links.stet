@@ -8,86 +8,90 @@ import io
 import system { Disk }
 import unix
 import /src/images
-import /src/routes { Route }
+import /src/routes { FolderEntry, Route }
 
-// A name in a folder. If it's a link, this means the link itself.
-type Entry { folder: Path, name: Text }
+// The way from a folder's checkpoint.img to its image.
+type ImageRoute { folder: Path, seen: Route }
 
-fn entry_at(folder: Path, below: Str) -> Entry {
-  (parent, some(name)) = below.cut_last('/') else return Entry { folder, name: below }
-  Entry { folder: folder.inside(parent) else panic("a route has only plain names"), name }
+fn ImageRoute.new(folder: Path) -> ImageRoute {
+  ImageRoute { folder, seen: route_from(image_entry(folder)) }
 }
 
-fn Entry.path(self) -> Path { "{@folder}/{@name}" }
-
-// Returns none if it's missing or out of reach.
-fn Entry.metadata(self) -> unix.Metadata? {
-  file_details.metadata(@path(), follow: false) catch io.Error { reason: :denied | :invalid, .. } {
-    none
-  }
+// A save removes the old steps, and any leftover that has the name of a temporary file.
+fn save_would_lose_image(folder: Path) -> Bool {
+  route = ImageRoute(folder)
+  route.needs(steps_entry(folder)) or route.has_temporary_name()
 }
 
-// On a disk that ignores case, an entry has other spellings than the one that's listed. Two hard
-// links are both listed.
-fn Entry.may_be(self, other: Entry) -> Bool {
-  is_alike = @name == other.name or match (@metadata(), other.metadata()) {
-    (some(first), some(second)) => first.inode == second.inode
-      and not Set.of(io.list_names(@folder)).has_all(Set.of([@name, other.name]))
-    (none, none) => @name.equals_no_case_ascii(other.name)
-    else => false
-  }
-
-  is_alike and io.is_same_file(@folder, other.folder)
+// Whether replacing one of a folder's own entries would cost it an image that it has now.
+fn export_would_lose_image(entry: FolderEntry) -> Bool {
+  // This comes first, since the runtime complains if checkpoint.img is followed out of the folder.
+  // A file that can't be read may still be an image.
+  may_matter = is_link(entry) or (is_image(entry.path()) catch _ { true })
+  may_matter and ImageRoute(entry.folder).needs(entry) and is_image(image_path(entry.folder))
 }
 
-fn route_from(start: Entry) -> Route {
-  routes.follow(io.real_path(start.folder), start.name, below => {
-    entry = entry_at(start.folder, below)
-    if entry.metadata()?.kind != :link { return none }
+// Whether checkpoint.img may no longer lead where it does, once `entry` is replaced.
+fn ImageRoute.needs(self, entry: FolderEntry) -> Bool {
+  if is_on_route(entry, @seen) { return true }
+  name = @unseen_end() else return false
+
+  // To be on the part that can't be seen, it has to lead on to a folder or to the same end.
+  onward = route_from(entry)
+  if is_on_route(image_entry(@folder), onward) { return false }
+  end = onward.last_entry()
+  if onward.leaves or metadata_of(end)?.kind is :link | :folder { return true }
+  may_be_same(FolderEntry { ..end, name }, end)
+    and io.stat(end.path()) == io.stat(image_path(@folder))
+}
+
+fn ImageRoute.has_temporary_name(self) -> Bool {
+  @seen.entries.any(entry => file_trees.is_unfinished(entry.relative_path()))
+    or (@unseen_end() is some(name) and file_trees.is_unfinished(name))
+}
+
+// A route that leaves the folder can come back by a link outside. Only its last name is known then.
+fn ImageRoute.unseen_end(self) -> Text? {
+  if not @seen.leaves { return none }
+  :other(target) = Disk.save_target(image_path(@folder)) else return none
+  copy (try target.split('/').last())
+}
+
+// What's on the disk
+
+fn route_from(start: FolderEntry) -> Route {
+  routes.follow(start, io.real_path(start.folder), entry => {
+    if not is_link(entry) { return none }
     system.decode_file_name(file_details.link_target(entry.path()))
   })
 }
 
-// The route has to start in the entry's folder.
-fn Entry.is_on(self, route: Route) -> Bool {
-  route.entries.any(below => entry_at(@folder, below).may_be(self))
+fn is_on_route(entry: FolderEntry, route: Route) -> Bool {
+  route.entries.any(passed => may_be_same(passed, entry))
 }
 
-// A route that leaves the folder can come back by a link outside. Only its last name is known then.
-fn unseen_end(folder: Path, route: Route) -> Text? {
-  if not route.leaves { return none }
-  :other(target) = Disk.save_target(image_path(folder)) else return none
-  copy (try target.split('/').last())
+// On a disk that ignores case, an entry has other spellings than the one that's listed. Two hard
+// links are both listed.
+fn may_be_same(one: FolderEntry, other: FolderEntry) -> Bool {
+  is_alike = one.name == other.name or match (metadata_of(one), metadata_of(other)) {
+    (some(first), some(second)) => first.inode == second.inode
+      and not Set.of(io.list_names(one.parent())).has_all(Set.of([one.name, other.name]))
+    (none, none) => one.name.equals_no_case_ascii(other.name)
+    else => false
+  }
+
+  is_alike and io.is_same_file(one.parent(), other.parent())
 }
 
-// Whether the checkpoint.img beside `entry` may no longer lead where it does, once that's replaced.
-fn image_needs(entry: Entry) -> Bool {
-  image = image_entry(entry.folder)
-  route = route_from(image)
-  if entry.is_on(route) { return true }
-  name = unseen_end(entry.folder, route) else return false
-
-  // To be on the part that can't be seen, it has to lead on to a folder or to the same end.
-  onward = route_from(entry)
-  if image.is_on(onward) { return false }
-  end = entry_at(entry.folder, onward.entries.last() else panic("a route has its first entry"))
-  if onward.leaves or end.metadata()?.kind is :link | :folder { return true }
-  Entry { ..end, name }.may_be(end) and io.stat(end.path()) == io.stat(image_path(entry.folder))
+// Returns none if it's missing or out of reach.
+fn metadata_of(entry: FolderEntry) -> unix.Metadata? {
+  path = entry.path()
+  file_details.metadata(path, follow: false) catch io.Error { reason: :denied | :invalid, .. } {
+    none
+  }
 }
 
-// Saving a file removes any leftover that has the name of its temporary file.
-fn passes_temporary_name(folder: Path, route: Route) -> Bool {
-  route.entries.any(below => file_trees.is_unfinished(below))
-    or (unseen_end(folder, route) is some(name) and file_trees.is_unfinished(name))
-}
-
-// Whether replacing the entry would cost its folder an image.
-fn carries_image(entry: Entry) -> Bool {
-  // This comes first, since the runtime complains if checkpoint.img is followed out of the folder.
-  // A file that can't be read may still be an image.
-  may_matter = entry.metadata()?.kind == :link or (is_image(entry.path()) catch _ { true })
-  may_matter and image_needs(entry) and is_image(image_path(entry.folder))
-}
+fn is_link(entry: FolderEntry) -> Bool { metadata_of(entry)?.kind == :link }
 
 // Links that leave the folder or form a loop lead to nothing that `restore` would read.
 fn is_image(path: Path) -> Bool {

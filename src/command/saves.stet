@@ -9,6 +9,7 @@ import /src/jobs { Job }
 import /src/planner
 import /src/reports
 import /src/restorer
+import /src/routes { FolderEntry }
 
 // Only these two paths spell out the files' names. A name that's put into a path as text counts as
 // data, and a save wouldn't follow a link there.
@@ -16,9 +17,13 @@ fn image_path(folder: Path) -> Path { "{folder}/checkpoint.img" }
 
 fn steps_path(folder: Path) -> Path { "{folder}/steps.txt" }
 
-fn image_entry(folder: Path) -> Entry { Entry { folder, name: name_of(image_path(folder)) } }
+fn image_entry(folder: Path) -> FolderEntry {
+  FolderEntry { folder, name: name_of(image_path(folder)) }
+}
 
-fn steps_entry(folder: Path) -> Entry { Entry { folder, name: name_of(steps_path(folder)) } }
+fn steps_entry(folder: Path) -> FolderEntry {
+  FolderEntry { folder, name: name_of(steps_path(folder)) }
+}
 
 fn name_of(file: Path) -> Text { "{file.name() else panic("a file's path ends in its name")}" }
 
