@@ -33,7 +33,7 @@ claim never uses files except [
   io.sync,
   io.Folder.open_to_edit,
   FileControl.check_write_access_in,
-  check_folder,
+  clear_way_for_saves,
   save,
   export_file,
 ]

@@ -25,7 +25,7 @@ fn prepare_export(options: Options, held: HeldFolder?, has_checkpoints: Bool) ->
     }
 
     // The new folder may have taken a name that a save needs.
-    if held is some(saving) { check_folder(saving.path) }
+    if held is some(saving) { clear_way_for_saves(saving.path) }
   } catch io.Error(error) {
     fail Failure.write_failed("{error}")
   }

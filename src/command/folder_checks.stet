@@ -17,7 +17,8 @@ fn check_no_image(folder: Path) {
 }
 
 // A folder that won't take an image should be found out before hours of work, and not after.
-fn check_folder(folder: Path) {
+// Finding out removes any empty folder that has the steps' name.
+fn clear_way_for_saves(folder: Path) {
   // The rehearsed save never gets its name. Apart from that, it can only remove an empty folder.
   claim Disk.publish never called
   claim never uses files except [
@@ -28,29 +29,42 @@ fn check_folder(folder: Path) {
     FileControl.remove_folder_in,
   ]
 
+  check_image_is_writable(folder)
+  check_link_can_be_followed(folder)
+  check_link_outlasts_save(folder)
+  rehearse_save(image_path(folder))
+
+  // A save also replaces the image's file and removes the steps, which the rehearsal doesn't try.
+  route = route_from(image_entry(folder))
+  if not route.leaves { remove_if_empty_folder(route.last_entry()) }
+  remove_if_empty_folder(steps_entry(folder))
+}
+
+fn check_image_is_writable(folder: Path) {
   image = image_path(folder)
   if io.stat(image)?.kind == :folder { fail io.error(image, :is_folder) }
-  name = image_entry(folder).name
   opened = io.Folder.open_to_edit(folder)
-  if FileControl.check_write_access_in(opened.handle, name, false) is :failed(reason) {
+  if FileControl.check_write_access_in(opened.handle, name_of(image), false) is :failed(reason) {
     fail io.error(image, reason)
   }
+}
 
-  if opened.stat(name)?.kind == :link and Disk.save_target(image) is :same {
+// `save_target` gives the file that a link leads to, even a missing one. So it only says :same of a
+// link that it can't follow, such as one into a missing folder.
+fn check_link_can_be_followed(folder: Path) {
+  image = image_path(folder)
+  kind = io.Folder.open_to_edit(folder).stat(name_of(image))?.kind
+  if kind == :link and Disk.save_target(image) is :same {
     fail Failure.write_failed("\"{image}\" is a link that can't be followed")
   }
+}
 
-  steps = steps_entry(folder)
-  if save_would_lose_image(folder) {
-    fail Failure.write_failed(
-      "\"{image}\" links by way of {steps.name} or a temporary file, which a save would remove"
-    )
-  }
-
-  rehearse_save(image)
-  route = route_from(image_entry(folder))
-  if not route.leaves { check_removable(route.last_entry()) }
-  check_removable(steps)
+fn check_link_outlasts_save(folder: Path) {
+  if not save_would_lose_image(folder) { return }
+  (image, steps) = (image_path(folder), steps_entry(folder))
+  fail Failure.write_failed(
+    "\"{image}\" links by way of {steps.name} or a temporary file, which a save would remove"
+  )
 }
 
 // Ends a save that was only begun to see whether it could be.
@@ -63,9 +77,9 @@ fn rehearse_save(path: Path) {
   }
 }
 
-// rmdir first asks if a name may be removed, as another user's may not be from a sticky folder, and
-// only then what it is. All that it can remove is an empty folder.
-fn check_removable(entry: FolderEntry) {
+// It also fails if any other kind of entry couldn't be removed, as another user's can't be from a
+// sticky folder. That's because rmdir asks whether a name may be removed before it asks what it is.
+fn remove_if_empty_folder(entry: FolderEntry) {
   folder = io.Folder.open_to_edit(entry.parent())
   answer = FileControl.remove_folder_in(folder.handle, system.raw_name_bytes(entry.name))
   if answer is :failed(reason) and reason is not :missing | :not_folder {

@@ -20,7 +20,7 @@ fn hold_folder(options: Options, old_image: OldImage) -> HeldFolder? {
     io.make_folders(path)
     lock = lock_folder(path)
     if old_image is :refuse { check_no_image(path) }
-    check_folder(path)
+    clear_way_for_saves(path)
     HeldFolder { path, lock, identity: io.stat(path) else fail io.error(path, :missing) }
   } catch io.Error(error) {
     fail Failure.write_failed("{error}")
