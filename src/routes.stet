@@ -44,8 +44,8 @@ pub fn follow<E>(
     if top.first_items(at.size) == at { continue }
     if at.first_items(top.size) != top { return Route { entries, leaves: true } }
 
-    last = at.size - 1
-    entry = FolderEntry { folder: start.folder, subfolders: at[top.size..last], name: at[last] }
+    subfolders = copy at[top.size..at.size - 1]
+    entry = FolderEntry { folder: start.folder, subfolders, name: at[at.size - 1] }
     entries.push(entry)
     target = target_of(entry) else continue
     link_count += 1

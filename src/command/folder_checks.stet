@@ -31,12 +31,12 @@ fn clear_way_for_saves(folder: Path) {
 
   check_image_is_writable(folder)
   check_link_can_be_followed(folder)
-  check_link_outlasts_save(folder)
+  route = ImageRoute(folder)
+  check_link_outlasts_save(route)
   rehearse_save(image_path(folder))
 
   // A save also replaces the image's file and removes the steps, which the rehearsal doesn't try.
-  route = route_from(image_entry(folder))
-  if not route.leaves { remove_if_empty_folder(route.last_entry()) }
+  if not route.seen.leaves { remove_if_empty_folder(route.seen.last_entry()) }
   remove_if_empty_folder(steps_entry(folder))
 }
 
@@ -59,9 +59,9 @@ fn check_link_can_be_followed(folder: Path) {
   }
 }
 
-fn check_link_outlasts_save(folder: Path) {
-  if not save_would_lose_image(folder) { return }
-  (image, steps) = (image_path(folder), steps_entry(folder))
+fn check_link_outlasts_save(route: ImageRoute) {
+  if not save_would_lose_image(route) { return }
+  (image, steps) = (image_path(route.folder), steps_entry(route.folder))
   fail Failure.write_failed(
     "\"{image}\" links by way of {steps.name} or a temporary file, which a save would remove"
   )

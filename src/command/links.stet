@@ -18,9 +18,8 @@ fn ImageRoute.new(folder: Path) -> ImageRoute {
 }
 
 // A save removes the old steps, and any leftover that has the name of a temporary file.
-fn save_would_lose_image(folder: Path) -> Bool {
-  route = ImageRoute(folder)
-  route.needs(steps_entry(folder)) or route.has_temporary_name()
+fn save_would_lose_image(route: ImageRoute) -> Bool {
+  route.needs(steps_entry(route.folder)) or route.has_temporary_name()
 }
 
 // Whether replacing one of a folder's own entries would cost it an image that it has now.
