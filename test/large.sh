@@ -2,6 +2,7 @@
 # Checkpoints, freezes and restores large jobs of several shapes with the built program, $PROGRAM.
 # Each job sets up its state, sleeps through the checkpoint, and then prints what it finds.
 set -eu
+. "$(dirname "$0")/helpers.sh"
 
 sleep_through_checkpoint='timer 0, 2000000000, 0
 await r0, 0'
@@ -19,7 +20,7 @@ check() {
   cmp expected actual
 
   size=$(wc -c < "$1/checkpoint.img")
-  [ "$size" -le "$2" ] || { echo "$1: the image has $size bytes"; exit 1; }
+  [ "$size" -le "$2" ] || fail "$1: the image has $size bytes"
   rm -r "$1"
 }
 

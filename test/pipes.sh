@@ -1,6 +1,7 @@
 #!/bin/sh
 # Times crowds of writers at one pipe with the built program, $PROGRAM. It runs in an empty folder.
 set -eu
+. "$(dirname "$0")/helpers.sh"
 
 # Takes the bytes in all, and the code of each of 50,000 workers, which has its number in r5. Each
 # job needs under a second of the processor.
@@ -19,8 +20,8 @@ print 1, "{r6}\n"
 exit 0
 worker: $2
 EOF
-  total=$(ulimit -t 20 && "$PROGRAM" run many.job) || { echo "failed or too slow: $2"; exit 1; }
-  [ "$total" = "$1" ] || { echo "$total bytes from: $2"; exit 1; }
+  total=$(ulimit -t 20 && "$PROGRAM" run many.job) || fail "failed or too slow: $2"
+  [ "$total" = "$1" ] || fail "$total bytes from: $2"
 }
 
 check 1250000000 'write r0, r2, 0, 25000'

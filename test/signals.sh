@@ -1,11 +1,10 @@
 #!/bin/sh
 # Sends real signals to the built program, $PROGRAM. It runs in an empty folder.
 set -eu
+. "$(dirname "$0")/helpers.sh"
 
 pid=
 trap '[ -z "$pid" ] || kill -KILL "$pid"' EXIT
-
-fail() { echo "$1: $(cat err)"; exit 1; }
 
 # Starts a command in the background, with no signal ignored. It prints to the files out and err.
 start() {
@@ -13,6 +12,7 @@ start() {
   : > err
   env --default-signal "$@" > out 2> err &
   pid=$!
+  started=$*
 }
 
 # Waits for up to a minute for a command to succeed.
@@ -25,11 +25,12 @@ await() {
   done
 }
 
+# Waits for the command that was started, and checks its exit code.
 expect_end() {
   code=0
   wait "$pid" 2> /dev/null || code=$?
   pid=
-  [ "$code" = "$1" ] || fail "expected exit code $1, but got $code"
+  expect_code "$1" "$code" "$started"
 }
 
 # Sends a signal over and over, until the command has ended. Its parent hasn't reaped it by then, or
@@ -40,11 +41,7 @@ pester() {
   done
 }
 
-cat > spin.job <<'EOF'
-print 1, "start\n"
-spin: add r1, r1, 1
-jump spin
-EOF
+write_spin_job
 
 for signal_and_code in TERM:143 INT:130 HUP:129; do
   signal=${signal_and_code%:*}
@@ -100,9 +97,12 @@ rm ck/checkpoint.img
 start "$PROGRAM" run count.job --every 30 --save ck
 await grep -q 'checkpoint 1 ' err
 for _ in $(seq 100); do "$PROGRAM" show ck > /dev/null; done
-code=0
-"$PROGRAM" restore ck --save ck > second 2>&1 || code=$?
-[ "$code" = 3 ] && grep -q 'is in use' second || fail "a second writer wasn't refused"
+mkdir second  # A second writer needs its own out and err.
+(
+  cd second
+  expect_exit 3 "$PROGRAM" restore ../ck --save ../ck
+  expect_text err 'is in use'
+)
 kill -KILL "$pid"
 expect_end 137
 
