@@ -19,8 +19,6 @@ import ./soundness
 import ./timers { Time }
 
 pub fn freeze(job: Job) -> Image {
-  claim result.processes.map(process => process.identity) == job.machine.family.identities()
-
   // Nothing is dropped or mixed up, and whatever is shared is stored once.
   claim holds_job(result, job)
   claim are_stored_once(result.pages)

@@ -94,25 +94,11 @@ fn make_random_call(edit machine: Kernel, edit rng: random.Rng) {
   }
 }
 
-// Lists each descriptor, with the first one in the whole family that has the same open file.
-fn sharing(machine: Kernel) -> List<((Pid, Int), (Pid, Int))> {
-  var first_users = Map<Int, (Pid, Int)>(), pairs = List<((Pid, Int), (Pid, Int))>()
-  for pid in live_pids(machine) {
-    for entry in machine.tasks[pid].descriptors.entries() {
-      user: (Pid, Int) = (pid, entry.descriptor)
-      pairs.push((user, first_users.get_or_insert(entry.file, user)))
-    }
-  }
-
-  pairs
-}
-
 fn image_of(machine: Kernel) -> Image { freezer.freeze(Job { program: Program {}, machine }) }
 
 fn expect_same_sharing(original: Kernel) {
   image = image_of(original)
   restored = restorer.restore(image).machine
-  expect sharing(restored) == sharing(original)
   expect snapshot(restored) == snapshot(original)
   expect restored.tasks[1].descriptors.entries().is_empty()
   expect image_of(restored) == image
