@@ -44,7 +44,7 @@
 - The folder for `--save` is made and held, or refused, after a job's source is read but before an
   image is.
 - A save follows a `checkpoint.img` that's a link, so long as it ends up in the folder. One that goes
-  by way of `steps.txt`, or of a name like a temporary file's, is refused.
+  by way of `steps.txt`, or of a name beside it like a temporary file's, is refused.
 - Links outside the folder can't be read. So if `checkpoint.img` leaves it and comes back by one,
   saves and exports take a name to be on its way if that leads to a folder, out of the folder, or
   straight to the image's file. An export keeps such a link, and exits with 3.
